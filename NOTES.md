@@ -1,0 +1,16 @@
+# Notes
+
+## Open questions
+- **May a quotation run over several lines?** SPEC.md doesn't say. Here it may, since verse does. The
+  cost is that one missing quote mark swaps dialogue and directions from there on, and the
+  quotation that's reported as unfinished is then the book's last, and not the one with the slip.
+
+## What must always hold
+1. The index is the one that I'd get by reading the book a byte at a time, wherever the blocks
+   happen to begin and end.
+2. Nothing inside dialogue is ever taken for a cue.
+3. If I leave a quotation unfinished, I'm told so, and where it opened.
+4. The index is of the book as it is now. Nothing is left over from an earlier keystroke.
+5. Asking for the next cue never skips one.
+6. Typing never waits for the scanner: half a megabyte takes a few milliseconds at most, in
+   buffers that are reused.
