@@ -1,0 +1,46 @@
+// The byte-at-a-time reader that the scanner has to agree with. It's written from the markup's
+// rules, and has to stay apart from the scanner, so that one slip can't change both.
+
+import promptbook { Ending, Index }
+
+pub data Reading {
+  scenes: List<Int> = [],
+  speakers: List<Int> = [],
+  cues: List<Int> = [],
+  quotes: List<Int> = [],
+  line_breaks: List<Int> = [],
+  opened_at: Int? = none,
+}
+
+pub fn read_book(book: [u8]) -> Reading {
+  var reading = Reading {}, is_escaped = false
+  for at, byte in book {
+    if byte == '\n' { reading.line_breaks.push(at) }
+    if is_escaped {
+      is_escaped = false
+    } else if byte == '\\' {
+      is_escaped = true
+    } else if byte == '"' {
+      reading.quotes.push(at)
+      reading.opened_at = if reading.opened_at is none { at } else { none }
+    } else if reading.opened_at is none {
+      if byte == '#' { reading.scenes.push(at) }
+      if byte == '@' { reading.speakers.push(at) }
+      if byte == '*' { reading.cues.push(at) }
+    }
+  }
+
+  reading
+}
+
+// Puts what a scan found in the same form, to compare the two.
+pub fn as_reading(index: Index, ending: Ending) -> Reading {
+  Reading {
+    scenes: copy index.offsets(:scene),
+    speakers: copy index.offsets(:speaker),
+    cues: copy index.offsets(:cue),
+    quotes: copy index.offsets(:quote),
+    line_breaks: copy index.offsets(:line_break),
+    opened_at: if ending is :unfinished_quotation(at) { at } else { none },
+  }
+}
