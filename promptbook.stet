@@ -17,6 +17,12 @@ pub type Marker = blocks.Marker
 // index is complete either way, and has the rest of the book as dialogue.
 pub type Ending = complete | unfinished_quotation(opened_at: Int)
 
+// The bytes from `start` up to, but not including, `end`.
+pub data Span { start: Int, end: Int }
+
+// Both count from 1, and a column counts bytes.
+pub data Position { line: Int, column: Int }
+
 // Where each marker of a book is. Keep one for as long as the book is open, so that its buffers are
 // reused.
 pub type Index {
@@ -92,6 +98,58 @@ pub fn Index.offsets(self, marker: Marker) -> [Int] {
     :quote => @quotes.all()
     :line_break => @line_breaks.all()
   }
+}
+
+// Returns the first marker of a kind that's at or after `from`.
+pub fn Index.next(self, marker: Marker, from: Int) -> Int? {
+  spec all = @offsets(marker)
+
+  claim if result is some(found) { found >= from and all.has(found) }
+  claim if all.is_sorted() {
+    every at in all {
+      if at >= from { result is some(found) and found <= at }
+    }
+  }
+
+  try @offsets(marker).get(count_before(@offsets(marker), from))
+}
+
+// Returns the last marker of a kind that's before `before`.
+pub fn Index.previous(self, marker: Marker, before: Int) -> Int? {
+  spec all = @offsets(marker)
+
+  claim if result is some(found) { found < before and all.has(found) }
+  claim if all.is_sorted() {
+    every at in all {
+      if at < before { result is some(found) and found >= at }
+    }
+  }
+
+  try @offsets(marker).get(count_before(@offsets(marker), before) - 1)
+}
+
+// Returns the markers of a kind that are in a span, such as the part of the book that's on screen.
+pub fn Index.within(self, marker: Marker, span: Span) -> [Int] {
+  spec all = @offsets(marker)
+
+  claim if all.is_sorted() {
+    every at: Int {
+      result.has(at) == (all.has(at) and span.start <= at < span.end)
+    }
+  }
+
+  rest = @offsets(marker)[count_before(@offsets(marker), span.start)..]
+  rest[..count_before(rest, span.end)]
+}
+
+// Returns the line and column of an offset, which may be the book's end.
+pub fn Index.position(self, offset: Int) -> Position {
+  require 0 <= offset <= @book_size
+
+  breaks = @line_breaks.all()
+  passed = count_before(breaks, offset)
+  line_start = if passed == 0 { 0 } else { breaks[passed - 1] + 1 }
+  Position { line: passed + 1, column: offset - line_start + 1 }
 }
 
 fn count_before(sorted: [Int], offset: Int) -> Size { sorted.partition_point(at => at < offset) }

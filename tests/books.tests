@@ -1,5 +1,7 @@
 // Generated books, which are much richer in markers and long runs than random bytes are.
 
+import promptbook { Index }
+
 pub table Symbol | text: Str {
   scene          | "#"
   speaker        | "@"
@@ -25,4 +27,10 @@ pub fn book_of(pieces: [Piece]) -> Text {
   }
 
   book
+}
+
+pub fn index_of(book: [u8]) -> Index {
+  var index = Index.new()
+  _ = index.scan(book)
+  index
 }
