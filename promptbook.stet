@@ -152,4 +152,56 @@ pub fn Index.position(self, offset: Int) -> Position {
   Position { line: passed + 1, column: offset - line_start + 1 }
 }
 
-fn count_before(sorted: [Int], offset: Int) -> Size { sorted.partition_point(at => at < offset) }
+// Counts the quotations, including one that's unfinished.
+pub fn Index.speech_count(self) -> Size { @quotes.all().size.ceil_div(2) }
+
+// Returns the words of a quotation, without its quote marks. The first is number 0, and one that's
+// unfinished runs to the end of the book.
+pub fn Index.speech(self, number: Int) -> Span {
+  require 0 <= number < @speech_count()
+
+  quotes = @quotes.all()
+  Span { start: quotes[2 * number] + 1, end: quotes.get(2 * number + 1) else @book_size }
+}
+
+// Returns the words of the quotation that the cursor is in. The cursor sits just before the byte at
+// its offset, so it's inside from just after the opening mark to just before the closing one.
+pub fn Index.speech_at(self, cursor: Int) -> Span? {
+  require 0 <= cursor <= @book_size
+
+  passed = count_before(@quotes.all(), cursor)
+  if passed % 2 == 1 { @speech(passed / 2) } else { none }
+}
+
+// Returns what's written after the scene, speaker or cue marker at `offset`, up to the next marker
+// of any kind or the end of the line.
+pub fn Index.label(self, offset: Int) -> Span {
+  require 0 <= offset < @book_size
+
+  var end: Int = @book_size
+  for marker in Marker.all {
+    if @next(marker, from: offset + 1) is some(at) { end = min(end, at) }
+  }
+
+  Span { start: offset + 1, end }
+}
+
+// Returns a label or a speech as it should be shown, with its escapes undone and its ends trimmed.
+// `book` has to be the text that was scanned.
+pub fn Span.text_in(self, book: Str) -> Text {
+  require 0 <= @start <= @end <= book.size
+
+  var text = "", is_escaped = false
+  for char in book[@start..@end].chars {
+    is_escaped = char == '\\' and not is_escaped
+    if not is_escaped { text.push_char(char) }
+  }
+
+  text.trim()
+}
+
+fn count_before(sorted: [Int], offset: Int) -> Size {
+  claim result <= sorted.size
+
+  sorted.partition_point(at => at < offset)
+}

@@ -1,0 +1,53 @@
+import promptbook { Marker, Span }
+import ./books { Piece, book_of, index_of }
+import ./plain
+
+fn speeches(book: Str) -> List<Text> {
+  index = index_of(book)
+  List.filled_by(index.speech_count(), number => index.speech(number).text_in(book))
+}
+
+fn cue_labels(book: Str) -> List<Text> {
+  index = index_of(book)
+  index.offsets(:cue).map(at => index.label(at).text_in(book))
+}
+
+expect speeches("no words").is_empty()
+expect speeches(`@A "Go," *LX 1 "" "and *now*."`) == ["Go,", "", "and *now*."]
+expect speeches(`"He said \"café\" \\"`) == [`He said "café" \`]
+expect speeches("\"Two\nlines\" \"and unfini") == ["Two\nlines", "and unfini"]
+expect speeches(`"`) == [""]
+
+expect cue_labels("*LX 1 dawn\nThey enter.") == ["LX 1 dawn"]
+expect cue_labels("*LX 1\r\n*LX 2\\\n*") == ["LX 1", "LX 2", ""]
+expect cue_labels(`*a *b @A *c "d" *e #S`) == ["a", "b", "c", "e"]
+expect cue_labels(`*LX 5 \@ 50%, 6\" spot`) == [`LX 5 @ 50%, 6" spot`]
+
+test "the cursor is in a speech only between its quote marks" {
+  index = index_of(`a"b" "c`)
+  closed = Span { start: 2, end: 3 }
+  open = Span { start: 6, end: 7 }
+  expect List.filled_by(8, cursor => index.speech_at(cursor))
+    == [none, none, closed, closed, none, none, open, open]
+}
+
+test "the cursor is in the speech that the plain reader has open" (pieces: List<Piece>, seed: u16) {
+  book = book_of(pieces).into_bytes()
+  cursor = Int(seed) % (book.size + 1)
+  speech = index_of(book).speech_at(cursor)
+  expect speech.map(words => words.start - 1) == plain.read_book(book[..cursor]).opened_at
+}
+
+test "a label runs up to the next marker, and no further" (pieces: List<Piece>) {
+  book = book_of(pieces)
+  index = index_of(book)
+  stops = Marker.all.flat_map(marker => copy index.offsets(marker)).sorted() + [book.size]
+  for i in 0..stops.size - 1 {
+    expect index.label(stops[i]) == Span { start: stops[i] + 1, end: stops[i + 1] }
+  }
+}
+
+test "any words can be written as a speech and read back" (words: Text) {
+  escaped = words.replace(`\`, `\\`).replace(`"`, `\"`)
+  expect speeches("\"{escaped}\"") == [words.trim()]
+}
