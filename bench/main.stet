@@ -1,0 +1,128 @@
+// Replays a thousand keystrokes on a made-up book of half a megabyte, and then scans the books that
+// should be hardest. Every index is compared with the plain reader's. Exits with 1 if one differs,
+// or if scanning is too slow to type with.
+
+import io
+import promptbook { Index }
+import random { Rng }
+import ../tests/plain
+
+const book_size = 512 * 1024
+const keystrokes = 1000
+const time_allowed = 3ms  // for the median scan
+
+const names: List<Text> = ["MAUD", "TOBIAS", "THE HARBOURMASTER", "GULL"]
+const departments: List<Text> = ["LX", "SQ", "FLY"]
+
+const words: List<Text> = [
+  "the",
+  "lamp",
+  "is",
+  "out",
+  "tonight,",
+  "ship",
+  "café",
+  "*never*",
+  `\"ahoy\"`,
+  "no.\n ",
+  `\\`,
+]
+
+fn pick(edit rng: Rng, choices: [Text]) -> Text { choices[rng.below(choices.size)] }
+
+fn made_up_passage(edit rng: Rng) -> Text {
+  var text = ""
+  if rng.chance(0.01) { text.add("# Scene {rng.below(100)}\n") }
+  if rng.chance(0.25) {
+    text.add("*{pick(edit rng, departments)} {rng.below(999)} \\@ 50%\n")
+  }
+
+  speech = List.filled_by(1 + rng.below(25), _ => pick(edit rng, words)).join(" ")
+  text + "@{pick(edit rng, names)} \"{speech}\"\n"
+}
+
+fn made_up_book(edit rng: Rng) -> List<u8> {
+  var book = List<u8>()
+  while book.size < book_size { book.extend(made_up_passage(edit rng)) }
+  book
+}
+
+type Trial {
+  name: Text,
+  index: Index = Index.new(),
+  scans: List<Duration> = [],
+  plain_reads: List<Duration> = [],
+  mismatches: Int = 0,
+}
+
+fn Trial.scan(edit self, book: [u8]) {
+  start = Clock.monotonic()
+  ending = @index.scan(book)
+  scanned = Clock.monotonic()
+  expected = plain.read_book(book)
+  @plain_reads.push(Clock.monotonic() - scanned)
+  @scans.push(scanned - start)
+  if plain.as_reading(@index, ending) != expected { @mismatches += 1 }
+}
+
+fn median(times: [Duration]) -> Duration { times.sorted()[times.size / 2] }
+
+// Types passages at random places, a byte at a time, with a backspace now and then.
+fn typing(edit rng: Rng) -> Trial {
+  var trial = Trial { name: "typing" }, book = made_up_book(edit rng)
+  var cursor = 0, to_type = List<u8>()
+  for _ in 0..keystrokes {
+    if to_type.is_empty() {
+      cursor = rng.below(book.size + 1)
+      to_type = made_up_passage(edit rng).bytes.reversed()
+    }
+
+    if cursor > 0 and rng.chance(0.1) {
+      cursor -= 1
+      to_type.push(book.remove(cursor))
+    } else if to_type.pop() is some(key) {
+      book.insert(cursor, key)
+      cursor += 1
+    }
+
+    trial.scan(book)
+  }
+
+  trial
+}
+
+fn noise(edit rng: Rng, name: Str, alphabet: [u8]) -> Trial {
+  var trial = Trial { name }
+  for shortfall in 0..64 {
+    trial.scan(List.filled_by(book_size - shortfall, _ => alphabet[rng.below(alphabet.size)]))
+  }
+
+  trial
+}
+
+fn main() -> u8 {
+  var rng = random.new(1)
+  trials = [
+    typing(edit rng),
+    noise(edit rng, "only cues", "*"),
+    noise(edit rng, "only quotes", "\""),
+    noise(edit rng, "mostly escapes", `\\\\\\"*`),
+    noise(edit rng, "mixed markers", "#@*\"\\\n"),
+    noise(edit rng, "any bytes", List.filled_by(256, n => u8(n))),
+  ]
+
+  for trial in trials {
+    scan = median(trial.scans)
+    Console.print(
+      "{trial.name}: {trial.scans.size} scans, {scan.micros()} us each, "
+        + "against {median(trial.plain_reads).micros()} us a byte at a time"
+    )
+
+    if trial.mismatches > 0 { return io.report(1, "{trial.mismatches} indexes were wrong") }
+    if scan > time_allowed {
+      return io.report(1, "a scan should take at most {time_allowed}")
+    }
+  }
+
+  0
+}
