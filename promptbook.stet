@@ -187,12 +187,12 @@ pub fn Index.label(self, offset: Int) -> Span {
 }
 
 // Returns a label or a speech as it should be shown, with its escapes undone and its ends trimmed.
-// `book` has to be the text that was scanned.
-pub fn Span.text_in(self, book: Str) -> Text {
+// `book` should be what was scanned. Bytes that aren't UTF-8 are shown as U+FFFD.
+pub fn Span.text_in(self, book: [u8]) -> Text {
   require 0 <= @start <= @end <= book.size
 
   var text = "", is_escaped = false
-  for char in book[@start..@end].chars {
+  for char in book[@start..@end].utf8_lossy().chars {
     is_escaped = char == '\\' and not is_escaped
     if not is_escaped { text.push_char(char) }
   }

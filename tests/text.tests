@@ -23,6 +23,12 @@ expect cue_labels("*LX 1\r\n*LX 2\\\n*") == ["LX 1", "LX 2", ""]
 expect cue_labels(`*a *b @A *c "d" *e #S`) == ["a", "b", "c", "e"]
 expect cue_labels(`*LX 5 \@ 50%, 6\" spot`) == [`LX 5 @ 50%, 6" spot`]
 
+test "bytes that aren't a whole character are shown, and don't panic" {
+  expect Span { start: 1, end: 3 }.text_in("éa") == "\u{fffd}a"
+  latin1 = concat(["*caf", [u8(0xe9)]])
+  expect index_of(latin1).label(0).text_in(latin1) == "caf\u{fffd}"
+}
+
 test "the cursor is in a speech only between its quote marks" {
   index = index_of(`a"b" "c`)
   closed = Span { start: 2, end: 3 }
