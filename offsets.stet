@@ -1,6 +1,5 @@
 // A list of offsets that's filled from masks, and keeps its memory from one scan to the next.
 
-import hint
 import masks
 import ./blocks { block_size }
 
@@ -24,10 +23,7 @@ pub inline fn Offsets.clear(edit self) {
 pub inline fn Offsets.add(edit self, start: Size, mask: u64, usual: Int) {
   require 0 <= usual <= block_size
 
-  if @count + block_size > @slots.size {
-    hint.cold_path()
-    @slots.grow_to(2 * @count + block_size, 0)
-  }
+  if @count + block_size > @slots.size { @slots.grow_to(2 * @count + block_size, 0) }
 
   found = mask.count_ones()
   edit room = @slots[@count..@count + block_size]
