@@ -4,6 +4,8 @@ import io
 import promptbook { Index }
 
 fn cue_sheet(index: Index, book: Str) -> Text {
+  require index.book_size == book.size
+
   var sheet = "", scene: Int? = none
   for cue in index.offsets(:cue) {
     if index.previous(:scene, before: cue) is some(heading) and scene != heading {
