@@ -14,3 +14,10 @@
 5. Asking for the next cue never skips one.
 6. Typing never waits for the scanner: half a megabyte takes a few milliseconds at most, in
    buffers that are reused.
+
+## Other rules
+- Only the straight `"` is a quote mark. Curly ones are ordinary text.
+- A marker counts anywhere outside dialogue, even in the middle of a word.
+- Only a line feed ends a line. The carriage return of a CR LF is trimmed from a label's text.
+- A backslash at the very end of the book escapes nothing, and isn't an error.
+- A book needn't be valid UTF-8. `text_in` shows bytes that aren't as U+FFFD.
