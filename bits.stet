@@ -1,7 +1,7 @@
 // The two pieces of word arithmetic that take the place of a reader's state. Bit k of a mask stands
 // for byte k of a block. Neither function branches.
 
-const odd_bits: u64 = 0xaaaa_aaaa_aaaa_aaaa
+pub const odd_bits: u64 = 0xaaaa_aaaa_aaaa_aaaa
 
 // Sets each bit to the XOR of itself and all the bits below it. Given a block's quote marks, that
 // sets the bits from each opening mark up to, but not including, its closing mark.

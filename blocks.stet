@@ -17,7 +17,7 @@ pub type Marker =
 pub data Marks { scenes: u64, speakers: u64, cues: u64, quotes: u64, line_breaks: u64 }
 
 // All that one block has to tell the next.
-pub type Carry {
+pub data Carry {
   escaped: u64 = 0,   // 1 if the next block's first byte is escaped, and otherwise 0
   dialogue: u64 = 0,  // all ones if the next block starts inside dialogue, and otherwise 0
 }

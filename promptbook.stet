@@ -9,6 +9,9 @@
 pub module
 
 import ./blocks { Carry, block_size }
+import ./chunks { Chunk }
+import ./columns { chunk_groups }
+import ./groups { group_size }
 import ./offsets { Offsets }
 
 pub type Marker = blocks.Marker
@@ -60,14 +63,40 @@ pub fn Index.scan(edit self, book: [u8]) -> Ending {
   @quotes.clear()
   @line_breaks.clear()
   @book_size = book.size
-  @add_blocks(book)
+
+  var carry = Carry.new()
+  done = if book.size < shortest_chunked { 0 } else { @add_chunks(edit carry, book) }
+  @add_blocks(edit carry, book, from: done)
 
   quotes = @quotes.all()
   if quotes.size % 2 == 0 { :complete } else { :unfinished_quotation(quotes[quotes.size - 1]) }
 }
 
-simd fn Index.add_blocks(edit self, book: [u8]) {
-  var carry = Carry.new(), start: Size = 0
+// Below this size, setting up a Chunk takes longer than it saves.
+const shortest_chunked = 4096
+
+// Indexes all but the last few blocks of the book, and returns where it stopped.
+simd fn Index.add_chunks(edit self, edit carry: Carry, book: [u8]) -> Size {
+  var chunk = Chunk.new(), start: Size = 0
+  while start + group_size <= book.size {
+    count = min((book.size - start) / group_size, chunk_groups)
+    chunk.mark(edit carry, book[start..start + count * group_size], count)
+    chunk.scenes.flush(edit @scenes, start, usual: 1)
+    chunk.speakers.flush(edit @speakers, start, usual: 2)
+    chunk.cues.flush(edit @cues, start, usual: 2)
+    chunk.quotes.flush(edit @quotes, start, usual: 4)
+    chunk.line_breaks.flush(edit @line_breaks, start, usual: 4)
+    start += count * group_size
+  }
+
+  start
+}
+
+// Indexes the rest of the book, a block at a time.
+simd fn Index.add_blocks(edit self, edit carry: Carry, book: [u8], from: Size) {
+  require from <= book.size
+
+  var start = from
   while start + block_size <= book.size {
     @add_marks(start, carry.mark(book[start..start + block_size]))
     start += block_size

@@ -1,0 +1,68 @@
+// Does for eight blocks at once what blocks.stet does for one, with a block's mask in each lane of
+// a vector. None of it branches on the text.
+
+import ./bits { odd_bits }
+import ./blocks { Carry, block_size }
+
+pub const lanes = 8
+pub const group_size = lanes * block_size
+
+pub type Lane = Int where 0 <= it < lanes
+pub type Row = [u64; lanes]
+
+pub inline fn row_of(value: fn(Lane) -> u64) -> Row {
+  var row = [u64(0); lanes]
+  for k in 0..lanes { row[k] = value(k) }
+  row
+}
+
+// Returns a bit for each lane.
+pub inline fn lanes_where(is_set: fn(Lane) -> Bool) -> u8 {
+  var found: u8 = 0
+  for k in 0..lanes {
+    found |= if is_set(k) { u8(1) << k } else { 0 }
+  }
+
+  found
+}
+
+inline fn has_lane(found: u8, k: Lane) -> Bool { (found >> k) & 1 != 0 }
+inline fn has_last_bit(mask: u64) -> Bool { Int.wrap(mask) < 0 }
+
+// Returns the bytes that are escaped in the book's next group.
+pub inline fn escaped(edit carry: Carry, backslashes: Row) -> Row {
+  // This is the subtraction that bits.escaping does, as if no block's first byte were escaped.
+  runs = row_of(k => ((backslashes[k] +% backslashes[k]) | odd_bits) -% backslashes[k])
+
+  // A block that ends in an odd run escapes the next one's first byte, and a block of nothing but
+  // backslashes passes on what it was given. That's how an addition carries, so one settles all
+  // eight.
+  odd_endings = u64(lanes_where(k => has_last_bit(backslashes[k] & ~runs[k])))
+  full = u64(lanes_where(k => backslashes[k] == u64.max_value()))
+  carried = (2 * odd_endings + full + carry.escaped) ^ full
+  carry.escaped = carried >> lanes
+
+  // Adding 1 flips a run at the start of the block and the bit after it, which are just the bytes
+  // that an escaped first byte changes.
+  starts_escaped = u8.wrap(carried)
+  row_of(k => {
+    flipped = if has_lane(starts_escaped, k) { backslashes[k] +% 1 } else { backslashes[k] }
+    runs[k] ^ odd_bits ^ flipped
+  })
+}
+
+// Returns the bytes that are dialogue in the book's next group, given its unescaped quote marks.
+pub inline fn dialogue(edit carry: Carry, quotes: Row) -> Row {
+  sums = row_of(k => bits.prefix_xor(quotes[k]))
+
+  // A second prefix XOR, of a bit from each lane, finds the blocks that start inside dialogue.
+  var odd = u64(lanes_where(k => has_last_bit(sums[k])))
+  odd ^= odd << 1
+  odd ^= odd << 2
+  odd ^= odd << 4
+  carried = (odd << 1) ^ carry.dialogue
+  carry.dialogue = 0 -% ((carried >> lanes) & 1)
+
+  starts_inside = u8.wrap(carried)
+  row_of(k => if has_lane(starts_inside, k) { ~sums[k] } else { sums[k] })
+}

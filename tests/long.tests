@@ -1,0 +1,64 @@
+// A book of over 4 KiB is scanned in chunks, by other code than a short one is.
+
+import promptbook { Index }
+import random
+import ./books { Symbol }
+import ./plain
+
+const group = 512
+const chunk = 16 * group
+
+// A stretch of random symbols, in which each has its own weight. Most bytes of a book are letters,
+// so theirs may be far larger.
+data Stretch { size: u16, weights: [u8; 8], letters: u8 }
+
+fn long_book(stretches: [Stretch], seed: u32) -> List<u8> {
+  var rng = random.new(seed), book = List<u8>()
+  for stretch in stretches {
+    var choices = List.filled(1 + Int(stretch.letters), Symbol.letter)
+    for k, symbol in Symbol.all { choices.grow_by(stretch.weights[k] % 8, symbol) }
+    for _ in 0..stretch.size % 6000 { book.extend(choices[rng.below(choices.size)].text) }
+  }
+
+  book
+}
+
+fn expect_plain(edit index: Index, book: [u8]) {
+  ending = index.scan(book)
+  expect plain.as_reading(index, ending) == plain.read_book(book)
+}
+
+test "long books are indexed as the plain reader does" (stretches: [Stretch; 4], seed: u32) {
+  var index = Index.new()
+  book = concat([" ".repeat(8 * group), long_book(stretches, seed)])
+  expect_plain(edit index, book)
+  expect_plain(edit index, book.reversed())
+}
+
+test "a long book may end anywhere in a chunk" {
+  var index = Index.new()
+  whole = "#a\n@b \"*c\\\"\n\" *d \\* and so on, for a while\n".repeat(500)
+  groups = each(8, 9, 15, 16, 17, 18, 19, 33, 34)
+  for extra in [1, 0, -1] {
+    expect_plain(edit index, whole.bytes[..groups * group + extra])
+  }
+}
+
+test "a long book may be all one symbol" {
+  var index = Index.new()
+  expect_plain(edit index, each(Symbol.all).text.repeat(chunk + 3 * group) + `"*`)
+}
+
+test "every byte value is indexed in a long book as the plain reader does" {
+  var index = Index.new()
+  expect_plain(edit index, List.filled_by(chunk + 3 * group, at => u8(at % 257 % 256)))
+}
+
+test "a run of backslashes may cross a group, a chunk, or the end of the last chunk" {
+  var index = Index.new()
+  edge = each(group, chunk, chunk + group, chunk + 2 * group, chunk + 3 * group)
+  for run in [1, 2, 65, 66, 600, 601] {
+    before = " ".repeat(max(edge - run, 0)) + `\`.repeat(run)
+    expect_plain(edit index, (before + `"*"*`).pad_end(chunk + 3 * group + 9, '*'))
+  }
+}
