@@ -2,7 +2,7 @@
 
 import masks
 import ./blocks { Carry, block_size }
-import ./columns { GroupCount, Sparse }
+import ./columns { Dense, GroupCount, Sparse }
 import ./groups { Row, group_size, lanes, row_of }
 
 // The blocks of one group, which stay in registers while they're compared.
@@ -41,10 +41,10 @@ pub type Chunk {
   asterisks: Matches = Matches {},
   line_feeds: Matches = Matches {},
   pub scenes: Sparse = Sparse.new(),
-  pub speakers: Sparse = Sparse.new(),
+  pub speakers: Dense = Dense.new(),
   pub cues: Sparse = Sparse.new(),
-  pub quotes: Sparse = Sparse.new(),
-  pub line_breaks: Sparse = Sparse.new(),
+  pub quotes: Dense = Dense.new(),
+  pub line_breaks: Dense = Dense.new(),
 }
 
 pub inline fn Chunk.new() -> Chunk { Chunk {} }
@@ -69,10 +69,16 @@ pub simd fn Chunk.mark(edit self, edit carry: Carry, text: [u8], count: GroupCou
     dialogue = groups.dialogue(edit carry, quotes)
     hidden = row_of(k => dialogue[k] | escaped[k])
     @scenes.put(group, without(@hashes.row(group), hidden))
-    @speakers.put(group, without(@at_signs.row(group), hidden))
+    @speakers.put(group, without(@at_signs.row(group), hidden), width: 2)
     @cues.put(group, without(@asterisks.row(group), hidden))
-    @quotes.put(group, quotes)
-    @line_breaks.put(group, @line_feeds.row(group))
+    @quotes.put(group, quotes, width: 4)
+    @line_breaks.put(group, @line_feeds.row(group), width: 4)
+  }
+
+  for group in 0..count {
+    @speakers.gather(group)
+    @quotes.gather(group)
+    @line_breaks.gather(group)
   }
 }
 

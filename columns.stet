@@ -39,8 +39,107 @@ pub inline fn Sparse.put(edit self, group: Group, row: Row) {
 }
 
 // Adds the offsets of the chunk that begins at `start`.
-pub inline fn Sparse.flush(edit self, edit offsets: Offsets, start: Size, usual: Int) {
+pub inline fn Sparse.flush(edit self, edit into: Offsets, start: Size, usual: Int) {
   require 0 <= usual <= block_size
 
-  drain(edit @busy, block => offsets.add(start + block * block_size, @masks[block], usual))
+  drain(edit @busy, block => into.add(start + block * block_size, @masks[block], usual))
+}
+
+// For a marker that most blocks have a few of. Its offsets are worked out in vectors, in three
+// steps that don't branch:
+// 1. `put` packs each block's first `width` offsets into a word, as 16-bit distances from the
+//    chunk's start.
+// 2. `gather` stores each word just after the last one's real offsets, over its unused ones.
+// 3. `flush` widens them all. It then mends the few blocks that had more than `width`.
+pub type Dense {
+  masks: [u64; chunk_blocks] = [0; chunk_blocks],
+  words: [u64; chunk_blocks] = [0; chunk_blocks],
+  counts: [Count; chunk_blocks] = [0; chunk_blocks],
+  crowded: Flags = [0; chunk_groups],
+  gathered: [u8; gathered_size] = [0; gathered_size],
+  gathered_before: [Gathered; chunk_groups + 1] = [0; chunk_groups + 1],
+}
+
+pub type Width = Int where it == 2 or it == 4
+type Count = Int where 0 <= it <= block_size
+
+// A chunk with this many of one marker has too many crowded blocks to be worth mending, and is
+// written a block at a time. So `gather` stops advancing there, and needs room for one more group.
+const too_many = 4 * chunk_blocks
+const gathered_size = 2 * (too_many + groups.group_size)
+type Gathered = Int where 0 <= it <= too_many + groups.group_size
+
+// Each block's distance from the chunk's start, in all four parts of a word.
+const block_starts: List<u64> =
+  List.filled_by(chunk_blocks, block => u64(block * block_size) * 0x0001_0001_0001_0001)
+
+// Returns the positions of a mask's bits, 16 bits apart, if it has no more than `width`. The last
+// is found from the top, which takes a quarter of the instructions.
+inline fn pack(mask: u64, width: Width) -> u64 {
+  var word: u64 = 0, rest = mask
+  for k in 0..width - 1 {
+    word ^= u64(((rest -% 1) & ~rest).count_ones()) << (16 * k)
+    rest &= rest -% 1
+  }
+
+  word ^ (u64(mask.leading_zeros()) << (16 * (width - 1))) ^ (u64(63) << (16 * (width - 1)))
+}
+
+pub inline fn Dense.new() -> Dense { Dense {} }
+
+pub inline fn Dense.put(edit self, group: Group, row: Row, width: Width) {
+  first = group * lanes
+  for k in 0..lanes { @masks[first + k] = row[k] }
+  for k in 0..lanes {
+    @words[first + k] = pack(row[k], width) ^ block_starts[first + k]
+  }
+
+  var counts: [Count; lanes] = [0; lanes]
+  for k in 0..lanes { counts[k] = row[k].count_ones() }
+  for k in 0..lanes { @counts[first + k] = counts[k] }
+  @crowded[group] = groups.lanes_where(k => counts[k] > width)
+}
+
+// Call this for each group in order, some time after its `put`.
+pub inline fn Dense.gather(edit self, group: Group) {
+  var at = min(@gathered_before[group], too_many)
+  for k in 0..lanes {
+    invariant 0 <= at <= too_many + k * block_size
+
+    @gathered.store_le64(2 * at, @words[group * lanes + k])
+    at += @counts[group * lanes + k]
+  }
+
+  @gathered_before[group + 1] = at
+}
+
+// Adds the offsets of the chunk that begins at `start`, and has `count` groups.
+pub simd fn Dense.flush(edit self, edit into: Offsets, start: Size, count: GroupCount) {
+  total = @gathered_before[count]
+  if total >= too_many {
+    @crowded = [0; chunk_groups]
+    for block in 0..count * lanes {
+      into.add(start + block * block_size, @masks[block], usual: 8)
+    }
+
+    return
+  }
+
+  edit room = into.room(total + lanes)
+  for at in 0..total by lanes {
+    var row = [0; lanes]
+    for k in 0..lanes { row[k] = start + @gathered.load_le16(2 * (at + k)) }
+    for k in 0..lanes { room[at + k] = row[k] }
+  }
+
+  drain(edit @crowded, block => {
+    var at: Int = @gathered_before[block / lanes]
+    for k in 0..lanes {
+      at += if k < block % lanes { @counts[block / lanes * lanes + k] } else { 0 }
+    }
+
+    offsets.write(edit room[at..], start + block * block_size, @masks[block], usual: 0)
+  })
+
+  into.keep(total)
 }

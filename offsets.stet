@@ -16,27 +16,39 @@ pub inline fn Offsets.clear(edit self) {
   @count = 0
 }
 
+// Returns the scratch space after the last offset, having made sure that there's `size` of it.
+pub inline fn Offsets.room(edit self, size: Size) -> edit [Int] {
+  if @count + size > @slots.size { @slots.grow_to(2 * @count + size, 0) }
+
+  @slots[@count..@count + size]
+}
+
+// Takes the first `added` slots of the room as offsets.
+pub inline fn Offsets.keep(edit self, added: Size) { @count += added }
+
 // Adds an offset for each bit of a mask, for the block that begins at `start`.
-//
-// A loop over the bits would be mispredicted in most blocks. So the first `usual` slots are written
-// whether or not there are bits for them, and only a block with more than that takes the loop.
 pub inline fn Offsets.add(edit self, start: Size, mask: u64, usual: Int) {
   require 0 <= usual <= block_size
 
-  if @count + block_size > @slots.size { @slots.grow_to(2 * @count + block_size, 0) }
+  write(edit @room(block_size), start, mask, usual)
+  @keep(mask.count_ones())
+}
 
-  found = mask.count_ones()
-  edit room = @slots[@count..@count + block_size]
+// Writes an offset for each bit of a mask.
+//
+// A loop over the bits would be mispredicted in most blocks. So the first `usual` slots are written
+// whether or not there are bits for them, and only a block with more than that takes the loop.
+pub inline fn write(edit room: [Int], start: Size, mask: u64, usual: Int) {
+  require 0 <= usual <= room.size, mask.count_ones() <= room.size
+
   var rest = mask
   for k in 0..usual {
     room[k] = start + masks.first_set_bit(rest)
     rest = masks.clear_first_set_bit(rest)
   }
 
-  for k in usual..found {
+  for k in usual..mask.count_ones() {
     room[k] = start + masks.first_set_bit(rest)
     rest = masks.clear_first_set_bit(rest)
   }
-
-  @count += found
 }

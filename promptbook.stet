@@ -82,10 +82,10 @@ simd fn Index.add_chunks(edit self, edit carry: Carry, book: [u8]) -> Size {
     count = min((book.size - start) / group_size, chunk_groups)
     chunk.mark(edit carry, book[start..start + count * group_size], count)
     chunk.scenes.flush(edit @scenes, start, usual: 1)
-    chunk.speakers.flush(edit @speakers, start, usual: 2)
+    chunk.speakers.flush(edit @speakers, start, count)
     chunk.cues.flush(edit @cues, start, usual: 2)
-    chunk.quotes.flush(edit @quotes, start, usual: 4)
-    chunk.line_breaks.flush(edit @line_breaks, start, usual: 4)
+    chunk.quotes.flush(edit @quotes, start, count)
+    chunk.line_breaks.flush(edit @line_breaks, start, count)
     start += count * group_size
   }
 
