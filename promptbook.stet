@@ -9,7 +9,7 @@
 pub module
 
 import ./blocks { Carry, block_size }
-import ./chunks { Chunk }
+import ./chunks { Chunk, lead }
 import ./columns { chunk_groups }
 import ./groups { group_size }
 import ./offsets { Offsets }
@@ -78,9 +78,10 @@ const shortest_chunked = 4096
 // Indexes all but the last few blocks of the book, and returns where it stopped.
 simd fn Index.add_chunks(edit self, edit carry: Carry, book: [u8]) -> Size {
   var chunk = Chunk.new(), start: Size = 0
-  while start + group_size <= book.size {
-    count = min((book.size - start) / group_size, chunk_groups)
-    chunk.mark(edit carry, book[start..start + count * group_size], count)
+  chunk.begin(book)
+  while start + (1 + lead) * group_size <= book.size {
+    count = min((book.size - start) / group_size - lead, chunk_groups)
+    chunk.mark(edit carry, book[start..start + (count + lead) * group_size], count)
     chunk.scenes.flush(edit @scenes, start, usual: 1)
     chunk.speakers.flush(edit @speakers, start, count)
     chunk.cues.flush(edit @cues, start, usual: 2)
