@@ -16,9 +16,19 @@ pub inline fn Offsets.clear(edit self) {
   @count = 0
 }
 
+// Reserves what a whole book is likely to need, judging by its first `scanned` bytes. Doubling up
+// to that would leave as much again behind in the heap. Slots aren't touched until they're used.
+pub fn Offsets.plan_for(edit self, book_size: Size, scanned: Size) {
+  require scanned > 0
+
+  // A book may start with a crowd of markers, so assume no more than one in 16 bytes.
+  likely = min(@count + @count / 2, scanned / 16) * (book_size / scanned)
+  if likely > @slots.size { @slots.reserve_exact(likely - @slots.size) }
+}
+
 // Returns the scratch space after the last offset, having made sure that there's `size` of it.
 pub inline fn Offsets.room(edit self, size: Size) -> edit [Int] {
-  if @count + size > @slots.size { @slots.grow_to(2 * @count + size, 0) }
+  if @count + size > @slots.size { @slots.grow_to(@count + size, 0) }
 
   @slots[@count..@count + size]
 }

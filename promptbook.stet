@@ -62,11 +62,11 @@ pub fn Index.scan(edit self, book: [u8]) -> Ending {
   @cues.clear()
   @quotes.clear()
   @line_breaks.clear()
-  @book_size = book.size
 
   var carry = Carry.new()
   done = if book.size < shortest_chunked { 0 } else { @add_chunks(edit carry, book) }
   @add_blocks(edit carry, book, from: done)
+  @book_size = book.size
 
   quotes = @quotes.all()
   if quotes.size % 2 == 0 { :complete } else { :unfinished_quotation(quotes[quotes.size - 1]) }
@@ -87,10 +87,21 @@ simd fn Index.add_chunks(edit self, edit carry: Carry, book: [u8]) -> Size {
     chunk.cues.flush(edit @cues, start, usual: 2)
     chunk.quotes.flush(edit @quotes, start, count)
     chunk.line_breaks.flush(edit @line_breaks, start, count)
+    if start == 0 and book.size > 2 * @book_size { @plan_for(book.size, count * group_size) }
     start += count * group_size
   }
 
   start
+}
+
+// Sizes the buffers for a book that's much longer than the last one.
+fn Index.plan_for(edit self, book_size: Size, scanned: Size) {
+  require scanned > 0
+
+  @speakers.plan_for(book_size, scanned)
+  @cues.plan_for(book_size, scanned)
+  @quotes.plan_for(book_size, scanned)
+  @line_breaks.plan_for(book_size, scanned)
 }
 
 // Indexes the rest of the book, a block at a time.

@@ -2,6 +2,7 @@
 
 import promptbook { Index }
 import random
+import sim
 import ./books { Symbol }
 import ./plain
 
@@ -61,4 +62,11 @@ test "a run of backslashes may cross a group, a chunk, or the end of the last ch
     before = " ".repeat(max(edge - run, 0)) + `\`.repeat(run)
     expect_plain(edit index, (before + `"*"*`).pad_end(chunk + 3 * group + 9, '*'))
   }
+}
+
+test "scanning a long book again allocates nothing" {
+  var index = Index.new()
+  book = "#a\n@b \"*c\\\"\n\" *d \\* and so on, for a while\n".repeat(500)
+  _ = index.scan(book)
+  expect sim.bytes_allocated(() => { _ = index.scan(book) }) == 0
 }
