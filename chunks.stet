@@ -1,4 +1,4 @@
-// Finds the markers in a long stretch of a book, a chunk of 8 KiB at a time.
+// Finds the markers in a long stretch of a book, a chunk of 4 KiB at a time.
 
 import masks
 import ./blocks { Carry, block_size }

@@ -5,26 +5,25 @@ import ./blocks { block_size }
 import ./groups { Row, lanes }
 import ./offsets { Offsets }
 
-// A chunk's text, masks and offsets should all fit in the first-level cache.
-pub const chunk_groups = 16
+// A chunk's text, masks and offsets should all fit in the first-level cache. Twice this is no
+// faster, and four times is a quarter slower.
+pub const chunk_groups = 8
 const chunk_blocks = chunk_groups * lanes
 
 pub type Group = Int where 0 <= it < chunk_groups
 pub type GroupCount = Int where 1 <= it <= chunk_groups
 type Block = Int where 0 <= it < chunk_blocks
 
-// A bit for each block of a chunk, in a byte for each group.
-type Flags = [u8; chunk_groups]
+// A bit for each block of a chunk, in a byte for each group. They're read as one word.
+type Flags = [u8; 8]
 
 // Visits the flagged blocks in order, and clears the flags for the next chunk.
 inline fn drain(edit flags: Flags, visit: fn(Block)) {
-  for word in 0..chunk_blocks / 64 {
-    var rest = flags.load_le64(8 * word)
-    flags.store_le64(8 * word, 0)
-    while rest != 0 {
-      visit(64 * word + masks.first_set_bit(rest))
-      rest = masks.clear_first_set_bit(rest)
-    }
+  var rest = flags.load_le64(0)
+  flags = [0; chunk_groups]
+  while rest != 0 {
+    visit(masks.first_set_bit(rest))
+    rest = masks.clear_first_set_bit(rest)
   }
 }
 
@@ -73,15 +72,17 @@ type Gathered = Int where 0 <= it <= too_many + groups.group_size
 const block_starts: List<u64> =
   List.filled_by(chunk_blocks, block => u64(block * block_size) * 0x0001_0001_0001_0001)
 
-// Returns the positions of a mask's bits, 16 bits apart, if it has no more than `width`. The last
-// is found from the top, which takes a quarter of the instructions.
+// Returns the positions of a mask's bits, 16 bits apart, if it has no more than `width`.
 inline fn pack(mask: u64, width: Width) -> u64 {
+  // Counting the bits below the lowest shares a subtraction with clearing it.
   var word: u64 = 0, rest = mask
-  for k in 0..width - 1 {
+  for k in 0..width - 2 {
     word ^= u64(((rest -% 1) & ~rest).count_ones()) << (16 * k)
     rest &= rest -% 1
   }
 
+  // The last is found from the top, which takes a quarter of the instructions.
+  word ^= u64(masks.first_set_bit(rest)) << (16 * (width - 2))
   word ^ (u64(mask.leading_zeros()) << (16 * (width - 1))) ^ (u64(63) << (16 * (width - 1)))
 }
 

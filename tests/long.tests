@@ -1,4 +1,4 @@
-// A book of over 4 KiB is scanned in chunks, by other code than a short one is.
+// A book of 4 KiB or more is scanned in chunks, by other code than a short one is.
 
 import promptbook { Index }
 import random
@@ -7,7 +7,8 @@ import ./books { Symbol }
 import ./plain
 
 const group = 512
-const chunk = 16 * group
+const chunk = 8 * group
+const long = 2 * chunk + 3 * group
 
 // A stretch of random symbols, in which each has its own weight. Most bytes of a book are letters,
 // so theirs may be far larger.
@@ -31,7 +32,7 @@ fn expect_plain(edit index: Index, book: [u8]) {
 
 test "long books are indexed as the plain reader does" (stretches: [Stretch; 4], seed: u32) {
   var index = Index.new()
-  book = concat([" ".repeat(8 * group), long_book(stretches, seed)])
+  book = concat([" ".repeat(chunk), long_book(stretches, seed)])
   expect_plain(edit index, book)
   expect_plain(edit index, book.reversed())
 }
@@ -39,7 +40,7 @@ test "long books are indexed as the plain reader does" (stretches: [Stretch; 4],
 test "a long book may end anywhere in a chunk" {
   var index = Index.new()
   whole = "#a\n@b \"*c\\\"\n\" *d \\* and so on, for a while\n".repeat(500)
-  groups = each(8, 9, 15, 16, 17, 18, 19, 33, 34)
+  groups = each(8, 9, 10, 11, 15, 16, 17, 18, 19, 33, 34)
   for extra in [1, 0, -1] {
     expect_plain(edit index, whole.bytes[..groups * group + extra])
   }
@@ -47,20 +48,20 @@ test "a long book may end anywhere in a chunk" {
 
 test "a long book may be all one symbol" {
   var index = Index.new()
-  expect_plain(edit index, each(Symbol.all).text.repeat(chunk + 3 * group) + `"*`)
+  expect_plain(edit index, each(Symbol.all).text.repeat(long) + `"*`)
 }
 
 test "every byte value is indexed in a long book as the plain reader does" {
   var index = Index.new()
-  expect_plain(edit index, List.filled_by(chunk + 3 * group, at => u8(at % 257 % 256)))
+  expect_plain(edit index, List.filled_by(long, at => u8(at % 257 % 256)))
 }
 
 test "a run of backslashes may cross a group, a chunk, or the end of the last chunk" {
   var index = Index.new()
-  edge = each(group, chunk, chunk + group, chunk + 2 * group, chunk + 3 * group)
+  edge = each(group, chunk, 2 * chunk, long - 2 * group, long - group, long)
   for run in [1, 2, 65, 66, 600, 601] {
     before = " ".repeat(max(edge - run, 0)) + `\`.repeat(run)
-    expect_plain(edit index, (before + `"*"*`).pad_end(chunk + 3 * group + 9, '*'))
+    expect_plain(edit index, (before + `"*"*`).pad_end(long + 9, '*'))
   }
 }
 
