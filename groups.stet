@@ -31,6 +31,17 @@ inline fn has_last_bit(mask: u64) -> Bool { Int.wrap(mask) < 0 }
 
 // Returns the bytes that are escaped in the book's next group.
 pub inline fn escaped(edit carry: Carry, backslashes: Row) -> Row {
+  require carry.escaped <= 1
+
+  // A byte is escaped just when the one before it is a backslash that isn't.
+  claim every k in 0..lanes {
+    result[k]
+      == ((backslashes[k] & ~result[k]) <<% 1)
+        | (if k == 0 { old carry.escaped } else { (backslashes[k - 1] & ~result[k - 1]) >> 63 })
+  }
+
+  claim carry.escaped == (backslashes[lanes - 1] & ~result[lanes - 1]) >> 63
+
   // This is the subtraction that bits.escaping does, as if no block's first byte were escaped.
   runs = row_of(k => ((backslashes[k] +% backslashes[k]) | odd_bits) -% backslashes[k])
 
@@ -53,6 +64,16 @@ pub inline fn escaped(edit carry: Carry, backslashes: Row) -> Row {
 
 // Returns the bytes that are dialogue in the book's next group, given its unescaped quote marks.
 pub inline fn dialogue(edit carry: Carry, quotes: Row) -> Row {
+  require carry.dialogue == 0 or carry.dialogue == u64.max_value()
+
+  // A byte differs from the one before it just when it's a quote mark.
+  claim every k in 0..lanes {
+    result[k] ^ quotes[k]
+      == (result[k] <<% 1) | ((if k == 0 { old carry.dialogue } else { result[k - 1] }) >> 63)
+  }
+
+  claim carry.dialogue == 0 -% (result[lanes - 1] >> 63)
+
   sums = row_of(k => bits.prefix_xor(quotes[k]))
 
   // A second prefix XOR, of a bit from each lane, finds the blocks that start inside dialogue.
