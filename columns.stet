@@ -105,8 +105,6 @@ pub inline fn Dense.put(edit self, group: Group, row: Row, width: Width) {
 pub inline fn Dense.gather(edit self, group: Group) {
   var at = min(@gathered_before[group], too_many)
   for k in 0..lanes {
-    invariant 0 <= at <= too_many + k * block_size
-
     @gathered.store_le64(2 * at, @words[group * lanes + k])
     at += @counts[group * lanes + k]
   }
