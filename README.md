@@ -68,27 +68,42 @@ finds which backslashes escape, and a prefix XOR of the unescaped quote marks gi
 (bits.stet). Two bits of state pass to the next block, and none of this branches on the text.
 offsets.stet then writes out the markers that are left. It branches only on how many there are.
 
-To time it:
+A book of 4 KiB or more takes the same steps eight blocks at a time, with a block's mask in each
+lane of a vector (groups.stet). chunks.stet runs them over 4 KiB of the book, and columns.stet turns
+that chunk's masks into offsets. Only the last 1.5 KiB or less goes a block at a time. Every scan
+reads the whole book, on one core.
 
+To time an editor's session of 50,000 keystrokes, and then some harder books:
+
+    stet build bench/session.stet -o tmp/session && tmp/session
     stet build bench/main.stet -o tmp/replay && tmp/replay
 
-On one core of an AMD EPYC, a made-up book of 512 KiB scans in about 0.14 ms, against 0.9 ms a byte
-at a time, so a thousand keystrokes take 0.14 s of scanning. A book of nothing but random markers
-takes 0.65 ms. Each marker costs 8 bytes, the buffers grow to about twice what's needed, and they
-never shrink.
+These are for 512 KiB, on a 2.6 GHz Intel Xeon:
+
+| | With AVX-512 | With only AVX2 |
+|-|-|-|
+| A keystroke in the session: the edit, the scan and a screenful of queries | 0.047 ms | 0.11 ms |
+| Scanning a book of nothing but random markers | 0.63 ms | 0.63 ms |
+
+Reading a play of that size a byte at a time takes 1.1 ms. Each marker costs 8 bytes, so the
+session's index is about 270 KB, and a scan uses 11 KB of stack. The buffers reserve up to about
+twice what's needed, or half the book's size each if it starts with a crowd of markers. They only
+touch what they use, and they never shrink.
 
 ## What's proved, and what's tested
 Proved:
 - For every 64-bit mask, the prefix XOR and the escape arithmetic give what going a bit at a time
-  would.
+  would. So do the versions for eight blocks at once, including what each block passes to the next.
 - If the index's offsets are in order, `next` and `previous` return the nearest one and never skip
   any, and `within` returns those in the span and no others. That they're in order is only tested.
 
 Only tested:
 - The index is the one that a byte-at-a-time reader (tests/plain.stet) produces, nothing in dialogue
   is taken for a cue, and an unfinished quotation is reported where it opened. The tests use
-  generated books, runs of escapes across blocks, and every length of last block.
+  generated books both short and long, runs of escapes across blocks and chunks, and every length of
+  last block. Comparing the bytes, joining up the chunks and writing the offsets have no proof.
 - test/replay.sh repeats that comparison in the built program, after each of a thousand keystrokes
-  on half a megabyte. It also fails if the median scan takes over 3 ms.
+  on half a megabyte. It also fails if the median scan takes over 3 ms. test/session.sh checks a
+  checksum of all the answers in the editor's session. Both run with and without AVX-512.
 - A scan leaves nothing of the last one behind, and a buffer that's refilled doesn't grow.
 - Speeches, labels and positions.
