@@ -5,15 +5,6 @@ import ./bits
 
 pub const block_size = 64
 
-// The bytes that the index records. A backslash makes the byte after it ordinary, unless that's a
-// line break, which always counts so that line numbers agree with the editor's.
-pub type Marker =
-  | scene       // a # outside dialogue
-  | speaker     // an @ outside dialogue
-  | cue         // a * outside dialogue
-  | quote       // a " that opens or closes dialogue
-  | line_break  // a line feed, anywhere
-
 pub data Marks { scenes: u64, speakers: u64, cues: u64, quotes: u64, line_breaks: u64 }
 
 // All that one block has to tell the next.

@@ -12,9 +12,10 @@ import ./blocks { Carry, block_size }
 import ./chunks { Chunk, lead }
 import ./columns { chunk_groups }
 import ./groups { group_size }
+import ./markup
 import ./offsets { Offsets }
 
-pub type Marker = blocks.Marker
+pub type Marker = markup.Marker
 
 // An unfinished quotation isn't a failure, since a book has one whenever a line is being typed. The
 // index is complete either way, and has the rest of the book as dialogue.

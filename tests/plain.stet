@@ -2,6 +2,7 @@
 // rules, and has to stay apart from the scanner, so that one slip can't change both.
 
 import promptbook { Ending, Index }
+import ../markup { is_open, is_open_since, offsets_before }
 
 pub data Reading {
   scenes: List<Int> = [],
@@ -12,9 +13,24 @@ pub data Reading {
   opened_at: Int? = none,
 }
 
+// True if this is what markup.stet's rules give for the bytes before `end`.
+spec fn Reading.is_of(self, book: [u8], end: Int) -> Bool {
+  @scenes == offsets_before(book, end, :scene)
+    and @speakers == offsets_before(book, end, :speaker)
+    and @cues == offsets_before(book, end, :cue)
+    and @quotes == offsets_before(book, end, :quote)
+    and @line_breaks == offsets_before(book, end, :line_break)
+    and (@opened_at is not none) == is_open(book, end)
+    and if @opened_at is some(opening) { is_open_since(book, end, opening) }
+}
+
 pub fn read_book(book: [u8]) -> Reading {
+  claim result.is_of(book, book.size)
+
   var reading = Reading {}, is_escaped = false
   for at, byte in book {
+    invariant reading.is_of(book, at) and is_escaped == markup.is_escaped(book, at)
+
     if byte == '\n' { reading.line_breaks.push(at) }
     if is_escaped {
       is_escaped = false

@@ -1,0 +1,56 @@
+// The markup's rules, one byte at a time. The scanner's claims are stated in these words, and none
+// of the scanner's code may use them, so that one slip can't change both.
+
+pub module
+
+// The bytes that the index records. A backslash makes the byte after it ordinary, unless that's a
+// line break, which always counts so that line numbers agree with the editor's.
+pub type Marker =
+  | scene       // a # outside dialogue
+  | speaker     // an @ outside dialogue
+  | cue         // a * outside dialogue
+  | quote       // a " that opens or closes dialogue
+  | line_break  // a line feed, anywhere
+
+pub spec fn is_byte(book: [u8], at: Int, byte: u8) -> Bool {
+  0 <= at < book.size and book[at] == byte
+}
+
+// A byte is escaped if the one before it is a backslash that isn't.
+pub spec fn is_escaped(book: [u8], at: Int) -> Bool {
+  at > 0 and is_byte(book, at - 1, '\\') and not is_escaped(book, at - 1)
+}
+
+pub spec fn is_unescaped(book: [u8], at: Int, byte: u8) -> Bool {
+  is_byte(book, at, byte) and not is_escaped(book, at)
+}
+
+// True if a quotation is open just before the byte at `at`. Each quote mark opens or closes one.
+pub spec fn is_open(book: [u8], at: Int) -> Bool {
+  at > 0 and is_open(book, at - 1) != is_unescaped(book, at - 1, '"')
+}
+
+// True if the quotation that's open just before `at` was opened by the mark at `opening`.
+pub spec fn is_open_since(book: [u8], at: Int, opening: Int) -> Bool {
+  opening < at
+    and is_unescaped(book, opening, '"')
+    and not is_open(book, opening)
+    and every between in opening + 1..at { not is_unescaped(book, between, '"') }
+}
+
+pub spec fn is_marker(book: [u8], at: Int, marker: Marker) -> Bool {
+  match marker {
+    :scene => is_unescaped(book, at, '#') and not is_open(book, at)
+    :speaker => is_unescaped(book, at, '@') and not is_open(book, at)
+    :cue => is_unescaped(book, at, '*') and not is_open(book, at)
+    :quote => is_unescaped(book, at, '"')
+    :line_break => is_byte(book, at, '\n')
+  }
+}
+
+// Returns the offsets of one kind of marker, for a reader who has got as far as `end`.
+pub spec fn offsets_before(book: [u8], end: Int, marker: Marker) -> [Int] {
+  if end <= 0 { return [] }
+  earlier = offsets_before(book, end - 1, marker)
+  if is_marker(book, end - 1, marker) { earlier + [end - 1] } else { earlier }
+}
