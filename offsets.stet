@@ -3,6 +3,36 @@
 import masks
 import ./blocks { block_size }
 
+// Returns the offsets that a mask's bits stand for, in the block that begins at `start`.
+pub spec fn of_mask(mask: u64, start: Int) -> [Int] {
+  decreases mask
+  claim result.size == mask.count_ones()
+
+  if mask == 0 { return [] }
+  [start + masks.first_set_bit(mask)] + of_mask(masks.clear_first_set_bit(mask), start)
+}
+
+// Returns a mask without its lowest `count` set bits.
+pub spec fn cleared(mask: u64, count: Int) -> u64 {
+  if count <= 0 { mask } else { masks.clear_first_set_bit(cleared(mask, count - 1)) }
+}
+
+pub spec fn nth_bit(mask: u64, n: Int) -> Int { masks.first_set_bit(cleared(mask, n)) }
+
+pub proof fn nth_offset(mask: u64, start: Int, n: Int) {
+  require 0 <= n < mask.count_ones()
+  claim of_mask(mask, start)[n] == start + nth_bit(mask, n)
+
+  rest_of_mask(mask, start, n)
+}
+
+proof fn rest_of_mask(mask: u64, start: Int, n: Int) {
+  require 0 <= n <= mask.count_ones()
+  claim of_mask(mask, start)[n..] == of_mask(cleared(mask, n), start)
+
+  if n > 0 { rest_of_mask(mask, start, n - 1) }
+}
+
 // Only the first `count` slots are offsets. The rest are scratch space for `add`.
 pub type Offsets { slots: List<Int>, count: Size } where count <= slots.size
 
@@ -20,6 +50,7 @@ pub inline fn Offsets.clear(edit self) {
 // to that would leave as much again behind in the heap. Slots aren't touched until they're used.
 pub fn Offsets.plan_for(edit self, book_size: Size, scanned: Size) {
   require scanned > 0
+  claim @all() == (old self).all()
 
   // A book may start with a crowd of markers, so assume no more than one in 16 bytes.
   likely = min(@count + @count / 2, scanned / 16) * (book_size / scanned)
@@ -39,6 +70,7 @@ pub inline fn Offsets.keep(edit self, added: Size) { @count += added }
 // Adds an offset for each bit of a mask, for the block that begins at `start`.
 pub inline fn Offsets.add(edit self, start: Size, mask: u64, usual: Int) {
   require 0 <= usual <= block_size
+  claim @all() == (old self).all() + of_mask(mask, start)
 
   write(edit @room(block_size), start, mask, usual)
   @keep(mask.count_ones())
@@ -50,15 +82,27 @@ pub inline fn Offsets.add(edit self, start: Size, mask: u64, usual: Int) {
 // whether or not there are bits for them, and only a block with more than that takes the loop.
 pub inline fn write(edit room: [Int], start: Size, mask: u64, usual: Int) {
   require 0 <= usual <= room.size, mask.count_ones() <= room.size
+  claim room[..mask.count_ones()] == of_mask(mask, start)
+  claim every k in max(usual, mask.count_ones())..room.size { room[k] == (old room)[k] }
 
   var rest = mask
   for k in 0..usual {
+    invariant rest == cleared(mask, k)
+    invariant every n in 0..k { room[n] == start + nth_bit(mask, n) }
+
     room[k] = start + masks.first_set_bit(rest)
     rest = masks.clear_first_set_bit(rest)
   }
 
   for k in usual..mask.count_ones() {
+    invariant rest == cleared(mask, k)
+    invariant every n in 0..k { room[n] == start + nth_bit(mask, n) }
+
     room[k] = start + masks.first_set_bit(rest)
     rest = masks.clear_first_set_bit(rest)
+  }
+
+  prove every n in 0..mask.count_ones() { room[n] == of_mask(mask, start)[n] } by {
+    nth_offset(mask, start, n)
   }
 }
