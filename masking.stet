@@ -1,0 +1,113 @@
+// What each mask has to hold, in the words of markup.stet. Bit k of a mask stands for the byte at
+// `start + k`. Both ways of scanning are proved by the lemmas here.
+
+import masks
+import ./markup { Marker, is_byte, is_escaped, is_marker, is_open, is_unescaped, offsets_before }
+import ./offsets
+
+pub spec fn has_bytes(mask: u64, book: [u8], start: Int, byte: u8) -> Bool {
+  opaque
+  every k in 0..64 { has_bit(mask, k) == is_byte(book, start + k, byte) }
+}
+
+pub spec fn has_escaped(mask: u64, book: [u8], start: Int) -> Bool {
+  opaque
+  every k in 0..64 { has_bit(mask, k) == is_escaped(book, start + k) }
+}
+
+// An opening quote mark counts as dialogue, and a closing one doesn't.
+pub spec fn has_dialogue(mask: u64, book: [u8], start: Int) -> Bool {
+  opaque
+  every k in 0..64 { has_bit(mask, k) == is_open(book, start + k + 1) }
+}
+
+pub spec fn has_markers(mask: u64, book: [u8], start: Int, marker: Marker) -> Bool {
+  opaque
+  every k in 0..64 { has_bit(mask, k) == is_marker(book, start + k, marker) }
+}
+
+// A mask is the escaped bytes if each of its bits follows a backslash that isn't in it.
+pub proof fn escapes_follow(book: [u8], start: Int, backslashes: u64, escaped: u64) {
+  require start >= 0, has_bytes(backslashes, book, start, '\\')
+  require escaped == ((backslashes & ~escaped) <<% 1) | u64(is_escaped(book, start))
+  claim has_escaped(escaped, book, start)
+  claim (backslashes & ~escaped) >> 63 == u64(is_escaped(book, start + 64))
+
+  prove has_bit(escaped, 0) == is_escaped(book, start)
+  prove every k in 1..64 {
+    has_bit(escaped, k) == (has_bit(backslashes, k - 1) and not has_bit(escaped, k - 1))
+  }
+
+  prove every k in 0..64 { has_bit(escaped, k) == is_escaped(book, start + k) }
+  prove is_escaped(book, start + 64) == (has_bit(backslashes, 63) and not has_bit(escaped, 63))
+}
+
+pub proof fn quotes_follow(book: [u8], start: Int, quote_marks: u64, escaped: u64) {
+  require has_bytes(quote_marks, book, start, '"'), has_escaped(escaped, book, start)
+  claim has_markers(quote_marks & ~escaped, book, start, :quote)
+}
+
+// A mask is the dialogue if it changes at each quote mark, and nowhere else.
+pub proof fn dialogue_follows(book: [u8], start: Int, quotes: u64, dialogue: u64) {
+  require start >= 0, has_markers(quotes, book, start, :quote)
+  require dialogue ^ quotes == (dialogue <<% 1) | u64(is_open(book, start))
+  claim has_dialogue(dialogue, book, start)
+  claim dialogue >> 63 == u64(is_open(book, start + 64))
+
+  prove has_bit(dialogue, 0) == (is_open(book, start) != has_bit(quotes, 0))
+  prove every k in 1..64 {
+    has_bit(dialogue, k) == (has_bit(dialogue, k - 1) != has_bit(quotes, k))
+  }
+
+  prove every k in 0..64 { has_bit(dialogue, k) == is_open(book, start + k + 1) }
+  prove has_bit(dialogue, 63) == is_open(book, start + 64)
+}
+
+pub proof fn markers_follow(book: [u8], start: Int, matches: u64, escaped: u64, dialogue: u64) {
+  spec live = matches & ~(dialogue | escaped)
+
+  require has_escaped(escaped, book, start), has_dialogue(dialogue, book, start)
+
+  claim if has_bytes(matches, book, start, '#') { has_markers(live, book, start, :scene) }
+  claim if has_bytes(matches, book, start, '@') { has_markers(live, book, start, :speaker) }
+  claim if has_bytes(matches, book, start, '*') { has_markers(live, book, start, :cue) }
+
+  prove every k in 0..64 {
+    has_bit(live, k)
+      == (has_bit(matches, k) and not has_bit(dialogue, k) and not has_bit(escaped, k))
+  }
+}
+
+pub proof fn line_breaks_follow(book: [u8], start: Int, line_feeds: u64) {
+  require has_bytes(line_feeds, book, start, '\n')
+  claim has_markers(line_feeds, book, start, :line_break)
+}
+
+// Writing out a block's mask takes the index as far as reading its 64 bytes would.
+pub proof fn offsets_follow(book: [u8], start: Int, mask: u64, marker: Marker) {
+  require start >= 0, has_markers(mask, book, start, marker)
+  claim offsets_before(book, start + 64, marker)
+    == offsets_before(book, start, marker) + offsets.of_mask(mask, start)
+
+  offsets_follow_from(book, start, 0, mask, marker)
+}
+
+proof fn offsets_follow_from(book: [u8], start: Int, from: Int, rest: u64, marker: Marker) {
+  require start >= 0, 0 <= from <= 64
+  require every k in 0..64 {
+    has_bit(rest, k) == (k >= from and is_marker(book, start + k, marker))
+  }
+
+  decreases 64 - from
+  claim offsets_before(book, start + 64, marker)
+    == offsets_before(book, start + from, marker) + offsets.of_mask(rest, start)
+
+  if from == 64 {
+    prove masks.first_set_bit(rest) == 64
+  } else if has_bit(rest, from) {
+    prove masks.first_set_bit(rest) == from
+    offsets_follow_from(book, start, from + 1, masks.clear_first_set_bit(rest), marker)
+  } else {
+    offsets_follow_from(book, start, from + 1, rest, marker)
+  }
+}
