@@ -31,8 +31,6 @@ inline fn has_last_bit(mask: u64) -> Bool { Int.wrap(mask) < 0 }
 
 // Returns the bytes that are escaped in the book's next group.
 pub inline fn escaped(edit carry: Carry, backslashes: Row) -> Row {
-  require carry.escaped <= 1
-
   // A byte is escaped just when the one before it is a backslash that isn't.
   claim every k in 0..lanes {
     result[k]
@@ -51,7 +49,7 @@ pub inline fn escaped(edit carry: Carry, backslashes: Row) -> Row {
   odd_endings = u64(lanes_where(k => has_last_bit(backslashes[k] & ~runs[k])))
   full = u64(lanes_where(k => backslashes[k] == u64.max_value()))
   carried = (2 * odd_endings + full + carry.escaped) ^ full
-  carry.escaped = carried >> lanes
+  carry.escaped = (carried >> lanes) & 1
 
   // Adding 1 flips a run at the start of the block and the bit after it, which are just the bytes
   // that an escaped first byte changes.
@@ -64,8 +62,6 @@ pub inline fn escaped(edit carry: Carry, backslashes: Row) -> Row {
 
 // Returns the bytes that are dialogue in the book's next group, given its unescaped quote marks.
 pub inline fn dialogue(edit carry: Carry, quotes: Row) -> Row {
-  require carry.dialogue == 0 or carry.dialogue == u64.max_value()
-
   // A byte differs from the one before it just when it's a quote mark.
   claim every k in 0..lanes {
     result[k] ^ quotes[k]
@@ -82,7 +78,7 @@ pub inline fn dialogue(edit carry: Carry, quotes: Row) -> Row {
   odd ^= odd << 2
   odd ^= odd << 4
   carried = (odd << 1) ^ carry.dialogue
-  carry.dialogue = 0 -% ((carried >> lanes) & 1)
+  carry.dialogue = blocks.spread((carried >> lanes) & 1)
 
   starts_inside = u8.wrap(carried)
   row_of(k => if has_lane(starts_inside, k) { ~sums[k] } else { sums[k] })

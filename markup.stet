@@ -54,3 +54,8 @@ pub spec fn offsets_before(book: [u8], end: Int, marker: Marker) -> [Int] {
   earlier = offsets_before(book, end - 1, marker)
   if is_marker(book, end - 1, marker) { earlier + [end - 1] } else { earlier }
 }
+
+pub proof fn nothing_past_the_end(book: [u8], end: Int, marker: Marker) {
+  require end >= book.size
+  claim offsets_before(book, end, marker) == offsets_before(book, book.size, marker)
+}

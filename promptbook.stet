@@ -12,7 +12,8 @@ import ./blocks { Carry, block_size }
 import ./chunks { Chunk, lead }
 import ./columns { chunk_groups }
 import ./groups { group_size }
-import ./markup
+import ./markup { offsets_before }
+import ./masking
 import ./offsets { Offsets }
 
 pub type Marker = markup.Marker
@@ -73,6 +74,15 @@ pub fn Index.scan(edit self, book: [u8]) -> Ending {
   if quotes.size % 2 == 0 { :complete } else { :unfinished_quotation(quotes[quotes.size - 1]) }
 }
 
+// True if the index holds just the markers that come before `end`.
+spec fn Index.has_read(self, book: [u8], end: Int) -> Bool {
+  @scenes.all() == offsets_before(book, end, :scene)
+    and @speakers.all() == offsets_before(book, end, :speaker)
+    and @cues.all() == offsets_before(book, end, :cue)
+    and @quotes.all() == offsets_before(book, end, :quote)
+    and @line_breaks.all() == offsets_before(book, end, :line_break)
+}
+
 // Below this size, setting up a Chunk takes longer than it saves.
 const shortest_chunked = 4096
 
@@ -108,22 +118,51 @@ fn Index.plan_for(edit self, book_size: Size, scanned: Size) {
 // Indexes the rest of the book, a block at a time.
 simd fn Index.add_blocks(edit self, edit carry: Carry, book: [u8], from: Size) {
   require from <= book.size
+  proved require carry.is_at(book, from), @has_read(book, from)
+  claim @has_read(book, book.size)
 
   var start = from
   while start + block_size <= book.size {
-    @add_marks(start, carry.mark(book[start..start + block_size]))
+    invariant carry.is_at(book, start), @has_read(book, start)
+
+    @add_block(edit carry, book[start..start + block_size], proof_only(book), start)
     start += block_size
   }
 
   // The last block is padded with spaces, which mark nothing.
   var last = [u8(' '); block_size]
   last[..book.size - start].copy_from(book[start..])
-  @add_marks(start, carry.mark(last))
+  @add_block(edit carry, last, proof_only(book), start)
+  prove every marker: Marker {
+    offsets_before(book, start + block_size, marker) == offsets_before(book, book.size, marker)
+  } by {
+    markup.nothing_past_the_end(book, start + block_size, marker)
+  }
 }
 
 // The numbers are how many of each marker a block of a play usually has at most. They only affect
 // speed.
-inline fn Index.add_marks(edit self, start: Size, marks: blocks.Marks) {
+inline fn Index.add_block(
+  edit self,
+  edit carry: Carry,
+  block: [u8],
+  book: ProofOnly<List<u8>>,
+  start: Size,
+) {
+  require block.size == block_size
+  proved require blocks.is_block_at(block, book, start)
+  proved require carry.is_at(book, start), @has_read(book, start)
+  claim carry.is_at(book, start + block_size), @has_read(book, start + block_size)
+
+  marks = carry.mark(block, book, proof_only(start))
+  proof {
+    masking.offsets_follow(book, start, marks.scenes, :scene)
+    masking.offsets_follow(book, start, marks.speakers, :speaker)
+    masking.offsets_follow(book, start, marks.cues, :cue)
+    masking.offsets_follow(book, start, marks.quotes, :quote)
+    masking.offsets_follow(book, start, marks.line_breaks, :line_break)
+  }
+
   @scenes.add(start, marks.scenes, usual: 0)
   @speakers.add(start, marks.speakers, usual: 2)
   @cues.add(start, marks.cues, usual: 2)
