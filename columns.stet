@@ -12,36 +12,79 @@ const chunk_blocks = chunk_groups * lanes
 
 pub type Group = Int where 0 <= it < chunk_groups
 pub type GroupCount = Int where 1 <= it <= chunk_groups
-type Block = Int where 0 <= it < chunk_blocks
+
+// The masks that have been put since the last flush.
+type Held = ProofOnly<List<u64>>
 
 // A bit for each block of a chunk, in a byte for each group. They're read as one word.
 type Flags = [u8; 8]
 
-// Visits the flagged blocks in order, and clears the flags for the next chunk.
-inline fn drain(edit flags: Flags, visit: fn(Block)) {
-  var rest = flags.load_le64(0)
+spec fn is_flagged(flags: Flags, block: Int) -> Bool {
+  0 <= block < chunk_blocks and has_bit(flags[block / lanes], block % lanes)
+}
+
+// Returns the flagged blocks as a mask, and clears the flags for the next chunk.
+inline fn drain(edit flags: Flags) -> u64 {
+  claim every block in 0..chunk_blocks { has_bit(result, block) == is_flagged(old flags, block) }
+  claim every block in 0..chunk_blocks { not is_flagged(flags, block) }
+
+  flagged = flags.load_le64(0)
   flags = [0; chunk_groups]
-  while rest != 0 {
-    visit(masks.first_set_bit(rest))
-    rest = masks.clear_first_set_bit(rest)
-  }
+  flagged
 }
 
 // For a marker that most blocks don't have. Only the blocks that do are visited.
-pub type Sparse { masks: [u64; chunk_blocks] = [0; chunk_blocks], busy: Flags = [0; chunk_groups] }
+pub type Sparse {
+  masks: [u64; chunk_blocks] = [0; chunk_blocks],
+  busy: Flags = [0; chunk_groups],
+  pub readonly held: Held = proof_only([]),
+}
+  claim @held.size <= chunk_blocks
+  claim every block in 0..@held.size { @masks[block] == @held[block] }
+  claim every block in 0..chunk_blocks {
+    is_flagged(@busy, block) == (block < @held.size and @held[block] != 0)
+  }
 
-pub inline fn Sparse.new() -> Sparse { Sparse {} }
+pub inline fn Sparse.new() -> Sparse {
+  claim result.held.is_empty()
+
+  Sparse {}
+}
 
 pub inline fn Sparse.put(edit self, group: Group, row: Row) {
+  proved require @held.size == group * lanes
+  claim @held == old @held + row
+
   for k in 0..lanes { @masks[group * lanes + k] = row[k] }
   @busy[group] = groups.lanes_where(k => row[k] != 0)
+  @held = proof_only(@held + row)
 }
 
 // Adds the offsets of the chunk that begins at `start`.
 pub inline fn Sparse.flush(edit self, edit into: Offsets, start: Size, usual: Int) {
   require 0 <= usual <= block_size
+  claim into.all() == (old into).all() + offsets.of_masks(old @held, (old @held).size, start)
+  claim @held.is_empty()
 
-  drain(edit @busy, block => into.add(start + block * block_size, @masks[block], usual))
+  spec var done = 0
+  var rest = drain(edit @busy)
+  while rest != 0 {
+    invariant 0 <= done <= @held.size
+    invariant into.all() == (old into).all() + offsets.of_masks(@held, done, start)
+    invariant every block in 0..chunk_blocks {
+      has_bit(rest, block) == (done <= block < @held.size and @held[block] != 0)
+    }
+
+    block = masks.first_set_bit(rest)
+    proof offsets.empty_masks_add_nothing(@held, done, block, start)
+    into.add(start + block * block_size, @masks[block], usual)
+    rest = masks.clear_first_set_bit(rest)
+    spec done = block + 1
+  }
+
+  prove every block in done..@held.size { not has_bit(rest, block) and @held[block] == 0 }
+  proof offsets.empty_masks_add_nothing(@held, done, @held.size, start)
+  @held = proof_only([])
 }
 
 // For a marker that most blocks have a few of. Its offsets are worked out in vectors, in three
@@ -131,14 +174,17 @@ pub simd fn Dense.flush(edit self, edit into: Offsets, start: Size, count: Group
     for k in 0..lanes { room[at + k] = row[k] }
   }
 
-  drain(edit @crowded, block => {
+  var rest = drain(edit @crowded)
+  while rest != 0 {
+    block = masks.first_set_bit(rest)
     var at: Int = @gathered_before[block / lanes]
     for k in 0..lanes {
       at += if k < block % lanes { @counts[block / lanes * lanes + k] } else { 0 }
     }
 
     offsets.write(edit room[at..], start + block * block_size, @masks[block], usual: 0)
-  })
+    rest = masks.clear_first_set_bit(rest)
+  }
 
   into.keep(total)
 }

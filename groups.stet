@@ -18,6 +18,8 @@ pub inline fn row_of(value: fn(Lane) -> u64) -> Row {
 
 // Returns a bit for each lane.
 pub inline fn lanes_where(is_set: fn(Lane) -> Bool) -> u8 {
+  claim every k in 0..lanes { has_bit(result, k) == is_set(k) }
+
   var found: u8 = 0
   for k in 0..lanes {
     found |= if is_set(k) { u8(1) << k } else { 0 }

@@ -12,6 +12,19 @@ pub spec fn of_mask(mask: u64, start: Int) -> [Int] {
   [start + masks.first_set_bit(mask)] + of_mask(masks.clear_first_set_bit(mask), start)
 }
 
+// The same for the first `count` of some blocks that follow one another.
+pub spec fn of_masks(blocks: [u64], count: Int, start: Int) -> [Int] {
+  require count <= blocks.size
+
+  if count <= 0 { return [] }
+  of_masks(blocks, count - 1, start) + of_mask(blocks[count - 1], start + (count - 1) * block_size)
+}
+
+pub proof fn empty_masks_add_nothing(blocks: [u64], from: Int, to: Int, start: Int) {
+  require 0 <= from <= to <= blocks.size, every block in from..to { blocks[block] == 0 }
+  claim of_masks(blocks, to, start) == of_masks(blocks, from, start)
+}
+
 // Returns a mask without its lowest `count` set bits.
 pub spec fn cleared(mask: u64, count: Int) -> u64 {
   if count <= 0 { mask } else { masks.clear_first_set_bit(cleared(mask, count - 1)) }
