@@ -1,9 +1,11 @@
 // Holds one marker's masks for a chunk of the book, and turns them into offsets.
 
+part proofs/columns
+
 import masks
 import ./blocks { block_size }
 import ./groups { Row, lanes }
-import ./offsets { Offsets }
+import ./offsets { Offsets, nth_bit }
 
 // A chunk's text, masks and offsets should all fit in the first-level cache. Twice this is no
 // faster, and four times is a quarter slower.
@@ -100,7 +102,16 @@ pub type Dense {
   crowded: Flags = [0; chunk_groups],
   gathered: [u8; gathered_size] = [0; gathered_size],
   gathered_before: [Gathered; chunk_groups + 1] = [0; chunk_groups + 1],
+  pub readonly held: Held = proof_only([]),
 }
+  claim @held.size <= chunk_blocks
+  claim every block in 0..@held.size {
+    @masks[block] == @held[block] and @counts[block] == @held[block].count_ones()
+  }
+  claim every block in 0..@held.size {
+    is_flagged(@crowded, block) or is_packed(@words[block], @held[block], block * block_size)
+  }
+  claim every block in @held.size..chunk_blocks { not is_flagged(@crowded, block) }
 
 pub type Width = Int where it == 2 or it == 4
 type Count = Int where 0 <= it <= block_size
@@ -115,23 +126,55 @@ type Gathered = Int where 0 <= it <= too_many + groups.group_size
 const block_starts: List<u64> =
   List.filled_by(chunk_blocks, block => u64(block * block_size) * 0x0001_0001_0001_0001)
 
+spec fn part_of(word: u64, n: Int) -> u16 { u16.wrap(word >> (16 * n.clamp(0, 3))) }
+
+// True if a word has the offset of each bit of a mask, for the block that begins at `start`.
+spec fn is_packed(word: u64, mask: u64, start: Int) -> Bool {
+  opaque
+  mask.count_ones() <= 4
+    and every n in 0..mask.count_ones() { part_of(word, n) == start + nth_bit(mask, n) }
+}
+
 // Returns the positions of a mask's bits, 16 bits apart, if it has no more than `width`.
 inline fn pack(mask: u64, width: Width) -> u64 {
+  claim if mask.count_ones() <= width { is_packed(result, mask, 0) }
+
   // Counting the bits below the lowest shares a subtraction with clearing it.
   var word: u64 = 0, rest = mask
   for k in 0..width - 2 {
+    invariant rest == offsets.cleared(mask, k)
+    invariant every n in 0..4 {
+      part_of(word, n) == if n < k { nth_bit(mask, n) } else { 0 }
+    }
+
+    prove ((rest -% 1) & ~rest).count_ones() == masks.first_set_bit(rest)
+    prove rest & (rest -% 1) == masks.clear_first_set_bit(rest)
+    proof xor_part(word, k, u64(masks.first_set_bit(rest)))
     word ^= u64(((rest -% 1) & ~rest).count_ones()) << (16 * k)
     rest &= rest -% 1
   }
 
-  // The last is found from the top, which takes a quarter of the instructions.
+  proof xor_part(word, width - 2, u64(masks.first_set_bit(rest)))
   word ^= u64(masks.first_set_bit(rest)) << (16 * (width - 2))
+  prove every n in 0..4 {
+    part_of(word, n) == if n < width - 1 { nth_bit(mask, n) } else { 0 }
+  }
+
+  // The last is found from the top, which takes a quarter of the instructions.
+  proof last_part(word, mask, width)
   word ^ (u64(mask.leading_zeros()) << (16 * (width - 1))) ^ (u64(63) << (16 * (width - 1)))
 }
 
-pub inline fn Dense.new() -> Dense { Dense {} }
+pub inline fn Dense.new() -> Dense {
+  claim result.held.is_empty()
+
+  Dense {}
+}
 
 pub inline fn Dense.put(edit self, group: Group, row: Row, width: Width) {
+  proved require @held.size == group * lanes
+  claim @held == old @held + row
+
   first = group * lanes
   for k in 0..lanes { @masks[first + k] = row[k] }
   for k in 0..lanes {
@@ -142,6 +185,12 @@ pub inline fn Dense.put(edit self, group: Group, row: Row, width: Width) {
   for k in 0..lanes { counts[k] = row[k].count_ones() }
   for k in 0..lanes { @counts[first + k] = counts[k] }
   @crowded[group] = groups.lanes_where(k => counts[k] > width)
+  @held = proof_only(@held + row)
+  prove every block in first..first + lanes {
+    @counts[block] > width or is_packed(@words[block], @held[block], block * block_size)
+  } by {
+    packed_in_block(pack(row[block - first], width), row[block - first], block)
+  }
 }
 
 // Call this for each group in order, some time after its `put`.

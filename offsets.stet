@@ -1,5 +1,7 @@
 // A list of offsets that's filled from masks, and keeps its memory from one scan to the next.
 
+part proofs/offsets
+
 import masks
 import ./blocks { block_size }
 
@@ -20,31 +22,12 @@ pub spec fn of_masks(blocks: [u64], count: Int, start: Int) -> [Int] {
   of_masks(blocks, count - 1, start) + of_mask(blocks[count - 1], start + (count - 1) * block_size)
 }
 
-pub proof fn empty_masks_add_nothing(blocks: [u64], from: Int, to: Int, start: Int) {
-  require 0 <= from <= to <= blocks.size, every block in from..to { blocks[block] == 0 }
-  claim of_masks(blocks, to, start) == of_masks(blocks, from, start)
-}
-
 // Returns a mask without its lowest `count` set bits.
 pub spec fn cleared(mask: u64, count: Int) -> u64 {
   if count <= 0 { mask } else { masks.clear_first_set_bit(cleared(mask, count - 1)) }
 }
 
 pub spec fn nth_bit(mask: u64, n: Int) -> Int { masks.first_set_bit(cleared(mask, n)) }
-
-pub proof fn nth_offset(mask: u64, start: Int, n: Int) {
-  require 0 <= n < mask.count_ones()
-  claim of_mask(mask, start)[n] == start + nth_bit(mask, n)
-
-  rest_of_mask(mask, start, n)
-}
-
-proof fn rest_of_mask(mask: u64, start: Int, n: Int) {
-  require 0 <= n <= mask.count_ones()
-  claim of_mask(mask, start)[n..] == of_mask(cleared(mask, n), start)
-
-  if n > 0 { rest_of_mask(mask, start, n - 1) }
-}
 
 // Only the first `count` slots are offsets. The rest are scratch space for `add`.
 pub type Offsets { slots: List<Int>, count: Size } where count <= slots.size
