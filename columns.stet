@@ -14,6 +14,7 @@ const chunk_blocks = chunk_groups * lanes
 
 pub type Group = Int where 0 <= it < chunk_groups
 pub type GroupCount = Int where 1 <= it <= chunk_groups
+type Block = Int where 0 <= it < chunk_blocks
 
 // The masks that have been put since the last flush.
 type Held = ProofOnly<List<u64>>
@@ -25,14 +26,10 @@ spec fn is_flagged(flags: Flags, block: Int) -> Bool {
   0 <= block < chunk_blocks and has_bit(flags[block / lanes], block % lanes)
 }
 
-// Returns the flagged blocks as a mask, and clears the flags for the next chunk.
-inline fn drain(edit flags: Flags) -> u64 {
-  claim every block in 0..chunk_blocks { has_bit(result, block) == is_flagged(old flags, block) }
-  claim every block in 0..chunk_blocks { not is_flagged(flags, block) }
+inline fn flagged(flags: Flags) -> u64 {
+  claim every block in 0..chunk_blocks { has_bit(result, block) == is_flagged(flags, block) }
 
-  flagged = flags.load_le64(0)
-  flags = [0; chunk_groups]
-  flagged
+  flags.load_le64(0)
 }
 
 // For a marker that most blocks don't have. Only the blocks that do are visited.
@@ -69,7 +66,8 @@ pub inline fn Sparse.flush(edit self, edit into: Offsets, start: Size, usual: In
   claim @held.is_empty()
 
   spec var done = 0
-  var rest = drain(edit @busy)
+  var rest = flagged(@busy)
+  @busy = [0; chunk_groups]
   while rest != 0 {
     invariant 0 <= done <= @held.size
     invariant into.all() == (old into).all() + offsets.of_masks(@held, done, start)
@@ -103,6 +101,7 @@ pub type Dense {
   gathered: [u8; gathered_size] = [0; gathered_size],
   gathered_before: [Gathered; chunk_groups + 1] = [0; chunk_groups + 1],
   pub readonly held: Held = proof_only([]),
+  places: ProofOnly<List<Int>> = proof_only([0]),
 }
   claim @held.size <= chunk_blocks
   claim every block in 0..@held.size {
@@ -112,6 +111,40 @@ pub type Dense {
     is_flagged(@crowded, block) or is_packed(@words[block], @held[block], block * block_size)
   }
   claim every block in @held.size..chunk_blocks { not is_flagged(@crowded, block) }
+  // `places` has the number of offsets before each block that's been gathered, and then their
+  // total.
+  claim are_places(@places, @held)
+  claim every group in 0..=(@places.size - 1) / lanes {
+    min(@gathered_before[group], too_many) == min(@places[group * lanes], too_many)
+  }
+  claim @places[@places.size - 1] >= too_many or is_gathered(@gathered, @words, @places)
+
+pub spec fn Dense.blocks_gathered(self) -> Int { @places.size - 1 }
+
+spec fn are_places(places: [Int], held: [u64]) -> Bool {
+  1 <= places.size <= held.size + 1
+    and places[0] == 0
+    and (every block in 0..places.size - 1 {
+      places[block + 1] == places[block] + held[block].count_ones()
+    })
+    and (every later in 0..places.size {
+      0 <= places[later] <= later * block_size
+        and every block in 0..later { places[block] <= places[later] }
+    })
+}
+
+// True if each block's places have the parts of its word. A crowded one has more places than that.
+spec fn is_gathered(gathered: [u8], words: [u64], places: [Int]) -> Bool {
+  places.size <= words.size + 1 and every block in 0..places.size - 1 {
+    every at in places[block]..min(places[block + 1], places[block] + 4) {
+      distance_at(gathered, at) == part_of(words[block], at - places[block])
+    }
+  }
+}
+
+spec fn distance_at(gathered: [u8], at: Int) -> u16 {
+  if 0 <= 2 * at <= gathered.size - 2 { gathered.load_le16(2 * at) } else { 0 }
+}
 
 pub type Width = Int where it == 2 or it == 4
 type Count = Int where 0 <= it <= block_size
@@ -166,14 +199,14 @@ inline fn pack(mask: u64, width: Width) -> u64 {
 }
 
 pub inline fn Dense.new() -> Dense {
-  claim result.held.is_empty()
+  claim result.held.is_empty(), result.blocks_gathered() == 0
 
   Dense {}
 }
 
 pub inline fn Dense.put(edit self, group: Group, row: Row, width: Width) {
   proved require @held.size == group * lanes
-  claim @held == old @held + row
+  claim @held == old @held + row, @blocks_gathered() == (old self).blocks_gathered()
 
   first = group * lanes
   for k in 0..lanes { @masks[first + k] = row[k] }
@@ -193,47 +226,117 @@ pub inline fn Dense.put(edit self, group: Group, row: Row, width: Width) {
   }
 }
 
-// Call this for each group in order, some time after its `put`.
+// Groups are gathered in order, each some time after its `put`.
 pub inline fn Dense.gather(edit self, group: Group) {
+  proved require @blocks_gathered() == group * lanes, @held.size >= (group + 1) * lanes
+  claim @blocks_gathered() == (group + 1) * lanes, @held == old @held
+
   var at = min(@gathered_before[group], too_many)
   for k in 0..lanes {
-    @gathered.store_le64(2 * at, @words[group * lanes + k])
+    invariant @places.size == group * lanes + k + 1, are_places(@places, @held)
+    invariant every block in 0..=group * lanes { @places[block] == (old @places)[block] }
+    invariant min(at, too_many) == min(@places[group * lanes + k], too_many)
+    invariant 0 <= at <= too_many + k * block_size
+    invariant at >= too_many or is_gathered(@gathered, @words, @places)
+
+    store_word(edit @gathered, at, @words[group * lanes + k])
     at += @counts[group * lanes + k]
+    @places = proof_only(@places + [@places[group * lanes + k] + @counts[group * lanes + k]])
   }
 
   @gathered_before[group + 1] = at
 }
 
+inline fn store_word(edit gathered: [u8; gathered_size], at: Size, word: u64) {
+  require 2 * at + 8 <= gathered_size
+  claim every k in 0..at { distance_at(gathered, k) == distance_at(old gathered, k) }
+  claim every k in at..at + 4 { distance_at(gathered, k) == part_of(word, k - at) }
+
+  gathered.store_le64(2 * at, word)
+}
+
 // Adds the offsets of the chunk that begins at `start`, and has `count` groups.
 pub simd fn Dense.flush(edit self, edit into: Offsets, start: Size, count: GroupCount) {
+  proved require @held.size == count * lanes, @blocks_gathered() == count * lanes
+  claim into.all() == (old into).all() + offsets.of_masks(old @held, count * lanes, start)
+  claim @held.is_empty(), @blocks_gathered() == 0
+
   total = @gathered_before[count]
   if total >= too_many {
-    @crowded = [0; chunk_groups]
     for block in 0..count * lanes {
+      invariant into.all() == (old into).all() + offsets.of_masks(@held, block, start)
+
       into.add(start + block * block_size, @masks[block], usual: 8)
     }
-
-    return
+  } else {
+    edit room = into.room(total + lanes)
+    @widen(edit room, start, total)
+    @mend(edit room, start)
+    proof all_written(room, @held, @places, @held.size, start)
+    into.keep(total)
   }
 
-  edit room = into.room(total + lanes)
+  @crowded = [0; chunk_groups]
+  (@held, @places) = (proof_only([]), proof_only([0]))
+}
+
+// Writes the gathered offsets, which are right for the blocks that aren't crowded.
+inline fn Dense.widen(self, edit room: [Int], start: Size, total: Gathered) {
+  require total < too_many, room.size == total + lanes
+  claim every at in 0..total { room[at] == start + distance_at(@gathered, at) }
+
   for at in 0..total by lanes {
+    invariant every done in 0..at { room[done] == start + distance_at(@gathered, done) }
+
     var row = [0; lanes]
     for k in 0..lanes { row[k] = start + @gathered.load_le16(2 * (at + k)) }
     for k in 0..lanes { room[at + k] = row[k] }
   }
+}
 
-  var rest = drain(edit @crowded)
+// Writes the offsets of the crowded blocks, over what `widen` left in their places.
+inline fn Dense.mend(self, edit room: [Int], start: Size) {
+  spec total = @places[@places.size - 1]
+
+  proved require @blocks_gathered() == @held.size, total < too_many, total <= room.size
+  proved require every at in 0..total { room[at] == start + distance_at(@gathered, at) }
+  claim every block in 0..@held.size { is_written(room, @held, @places, block, start) }
+
+  var rest = flagged(@crowded)
   while rest != 0 {
-    block = masks.first_set_bit(rest)
-    var at: Int = @gathered_before[block / lanes]
-    for k in 0..lanes {
-      at += if k < block % lanes { @counts[block / lanes * lanes + k] } else { 0 }
+    invariant every block in @held.size..chunk_blocks { not has_bit(rest, block) }
+    invariant every block in 0..@held.size {
+      has_bit(rest, block) or is_written(room, @held, @places, block, start)
     }
 
+    block = masks.first_set_bit(rest)
+    at = @place_of(block)
     offsets.write(edit room[at..], start + block * block_size, @masks[block], usual: 0)
     rest = masks.clear_first_set_bit(rest)
   }
+}
 
-  into.keep(total)
+// Counts the chunk's offsets before a block.
+inline fn Dense.place_of(self, block: Block) -> Size {
+  proved require block < @blocks_gathered(), @places[block] < too_many
+  claim result == @places[block]
+
+  var at: Size = @gathered_before[block / lanes]
+  for k in 0..lanes {
+    invariant at == @places[block / lanes * lanes + min(k, block % lanes)]
+
+    at += if k < block % lanes { @counts[block / lanes * lanes + k] } else { 0 }
+  }
+
+  at
+}
+
+// True if a block's offsets are in their places.
+spec fn is_written(room: [Int], held: [u64], places: [Int], block: Int, start: Int) -> Bool {
+  0 <= block < min(held.size, places.size - 1)
+    and 0 <= places[block]
+    and places[block + 1] <= room.size
+    and every at in places[block]..places[block + 1] {
+      room[at] == start + block * block_size + nth_bit(held[block], at - places[block])
+    }
 }

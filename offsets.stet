@@ -79,6 +79,7 @@ pub inline fn Offsets.add(edit self, start: Size, mask: u64, usual: Int) {
 pub inline fn write(edit room: [Int], start: Size, mask: u64, usual: Int) {
   require 0 <= usual <= room.size, mask.count_ones() <= room.size
   claim room[..mask.count_ones()] == of_mask(mask, start)
+  claim every n in 0..mask.count_ones() { room[n] == start + nth_bit(mask, n) }
   claim every k in max(usual, mask.count_ones())..room.size { room[k] == (old room)[k] }
 
   var rest = mask

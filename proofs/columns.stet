@@ -42,3 +42,21 @@ proof fn packed_in_block(word: u64, mask: u64, block: Int) {
 
   prove every n in 0..mask.count_ones() { nth_bit(mask, n) < 64 } by { offsets.ones_left(mask, n) }
 }
+
+proof fn all_written(room: [Int], held: [u64], places: [Int], count: Int, start: Int) {
+  require are_places(places, held), 0 <= count < places.size, places[count] <= room.size
+  require every block in 0..count { is_written(room, held, places, block, start) }
+  claim room[..places[count]] == offsets.of_masks(held, count, start)
+
+  if count > 0 {
+    spec last = count - 1
+    spec wanted = offsets.of_mask(held[last], start + last * block_size)
+    all_written(room, held, places, last, start)
+    prove is_written(room, held, places, last, start)
+    prove every n in 0..wanted.size { room[places[last] + n] == wanted[n] } by {
+      offsets.nth_offset(held[last], start + last * block_size, n)
+    }
+
+    prove room[places[last]..places[count]] == wanted
+  }
+}
