@@ -111,3 +111,31 @@ proof fn offsets_follow_from(book: [u8], start: Int, from: Int, rest: u64, marke
     offsets_follow_from(book, start, from + 1, rest, marker)
   }
 }
+
+// These say the same of the masks of several blocks in a row.
+pub spec fn all_have_bytes(blocks: [u64], book: [u8], start: Int, byte: u8) -> Bool {
+  every k in 0..blocks.size { has_bytes(blocks[k], book, start + 64 * k, byte) }
+}
+
+pub spec fn all_have_escaped(blocks: [u64], book: [u8], start: Int) -> Bool {
+  every k in 0..blocks.size { has_escaped(blocks[k], book, start + 64 * k) }
+}
+
+pub spec fn all_have_dialogue(blocks: [u64], book: [u8], start: Int) -> Bool {
+  every k in 0..blocks.size { has_dialogue(blocks[k], book, start + 64 * k) }
+}
+
+pub spec fn all_have_markers(blocks: [u64], book: [u8], start: Int, marker: Marker) -> Bool {
+  every k in 0..blocks.size { has_markers(blocks[k], book, start + 64 * k, marker) }
+}
+
+pub proof fn all_offsets_follow(book: [u8], start: Int, blocks: [u64], count: Int, marker: Marker) {
+  require start >= 0, 0 <= count <= blocks.size, all_have_markers(blocks, book, start, marker)
+  claim offsets_before(book, start + 64 * count, marker)
+    == offsets_before(book, start, marker) + offsets.of_masks(blocks, count, start)
+
+  if count > 0 {
+    all_offsets_follow(book, start, blocks, count - 1, marker)
+    offsets_follow(book, start + 64 * (count - 1), blocks[count - 1], marker)
+  }
+}

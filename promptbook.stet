@@ -92,7 +92,7 @@ simd fn Index.add_chunks(edit self, edit carry: Carry, book: [u8]) -> Size {
   chunk.begin(book)
   while start + (1 + lead) * group_size <= book.size {
     count = min((book.size - start) / group_size - lead, chunk_groups)
-    chunk.mark(edit carry, book[start..start + (count + lead) * group_size], count)
+    chunk.mark(edit carry, book, start, count)
     chunk.scenes.flush(edit @scenes, start, usual: 1)
     chunk.speakers.flush(edit @speakers, start, count)
     chunk.cues.flush(edit @cues, start, usual: 2)
