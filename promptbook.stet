@@ -8,13 +8,8 @@
 
 pub module
 
-import ./blocks { Carry, block_size }
-import ./chunks { Chunk, lead }
-import ./columns { chunk_groups }
-import ./groups { group_size }
-import ./markup { offsets_before }
-import ./masking
-import ./offsets { Offsets }
+import ./markup
+import ./scanner { Scanner }
 
 pub type Marker = markup.Marker
 
@@ -30,26 +25,10 @@ pub data Position { line: Int, column: Int }
 
 // Where each marker of a book is. Keep one for as long as the book is open, so that its buffers are
 // reused.
-pub type Index {
-  scenes: Offsets,
-  speakers: Offsets,
-  cues: Offsets,
-  quotes: Offsets,
-  line_breaks: Offsets,
-  pub readonly book_size: Size,
-}
+pub type Index { scanner: Scanner, pub readonly book_size: Size }
 
 // Returns the index of an empty book.
-pub fn Index.new() -> Index {
-  Index {
-    scenes: Offsets.new(),
-    speakers: Offsets.new(),
-    cues: Offsets.new(),
-    quotes: Offsets.new(),
-    line_breaks: Offsets.new(),
-    book_size: 0,
-  }
-}
+pub fn Index.new() -> Index { Index { scanner: Scanner.new(), book_size: 0 } }
 
 // Replaces the index with that of `book`, which may be text or any other bytes.
 pub fn Index.scan(edit self, book: [u8]) -> Ending {
@@ -59,127 +38,15 @@ pub fn Index.scan(edit self, book: [u8]) -> Ending {
   // No cue comes between an opening quote mark and its closing one.
   tested claim every cue in @offsets(:cue) { count_before(@offsets(:quote), cue) % 2 == 0 }
 
-  @scenes.clear()
-  @speakers.clear()
-  @cues.clear()
-  @quotes.clear()
-  @line_breaks.clear()
-
-  var carry = Carry.new()
-  done = if book.size < shortest_chunked { 0 } else { @add_chunks(edit carry, book) }
-  @add_blocks(edit carry, book, from: done)
+  @scanner.scan(book, last_size: @book_size)
   @book_size = book.size
 
-  quotes = @quotes.all()
+  quotes = @offsets(:quote)
   if quotes.size % 2 == 0 { :complete } else { :unfinished_quotation(quotes[quotes.size - 1]) }
 }
 
-// True if the index holds just the markers that come before `end`.
-spec fn Index.has_read(self, book: [u8], end: Int) -> Bool {
-  @scenes.all() == offsets_before(book, end, :scene)
-    and @speakers.all() == offsets_before(book, end, :speaker)
-    and @cues.all() == offsets_before(book, end, :cue)
-    and @quotes.all() == offsets_before(book, end, :quote)
-    and @line_breaks.all() == offsets_before(book, end, :line_break)
-}
-
-// Below this size, setting up a Chunk takes longer than it saves.
-const shortest_chunked = 4096
-
-// Indexes all but the last few blocks of the book, and returns where it stopped.
-simd fn Index.add_chunks(edit self, edit carry: Carry, book: [u8]) -> Size {
-  var chunk = Chunk.new(), start: Size = 0
-  chunk.begin(book)
-  while start + (1 + lead) * group_size <= book.size {
-    count = min((book.size - start) / group_size - lead, chunk_groups)
-    chunk.mark(edit carry, book, start, count)
-    chunk.scenes.flush(edit @scenes, start, usual: 1)
-    chunk.speakers.flush(edit @speakers, start, count)
-    chunk.cues.flush(edit @cues, start, usual: 2)
-    chunk.quotes.flush(edit @quotes, start, count)
-    chunk.line_breaks.flush(edit @line_breaks, start, count)
-    if start == 0 and book.size > 2 * @book_size { @plan_for(book.size, count * group_size) }
-    start += count * group_size
-  }
-
-  start
-}
-
-// Sizes the buffers for a book that's much longer than the last one.
-fn Index.plan_for(edit self, book_size: Size, scanned: Size) {
-  require scanned > 0
-
-  @speakers.plan_for(book_size, scanned)
-  @cues.plan_for(book_size, scanned)
-  @quotes.plan_for(book_size, scanned)
-  @line_breaks.plan_for(book_size, scanned)
-}
-
-// Indexes the rest of the book, a block at a time.
-simd fn Index.add_blocks(edit self, edit carry: Carry, book: [u8], from: Size) {
-  require from <= book.size
-  proved require carry.is_at(book, from), @has_read(book, from)
-  claim @has_read(book, book.size)
-
-  var start = from
-  while start + block_size <= book.size {
-    invariant carry.is_at(book, start), @has_read(book, start)
-
-    @add_block(edit carry, book[start..start + block_size], proof_only(book), start)
-    start += block_size
-  }
-
-  // The last block is padded with spaces, which mark nothing.
-  var last = [u8(' '); block_size]
-  last[..book.size - start].copy_from(book[start..])
-  @add_block(edit carry, last, proof_only(book), start)
-  prove every marker: Marker {
-    offsets_before(book, start + block_size, marker) == offsets_before(book, book.size, marker)
-  } by {
-    markup.nothing_past_the_end(book, start + block_size, marker)
-  }
-}
-
-// The numbers are how many of each marker a block of a play usually has at most. They only affect
-// speed.
-inline fn Index.add_block(
-  edit self,
-  edit carry: Carry,
-  block: [u8],
-  book: ProofOnly<List<u8>>,
-  start: Size,
-) {
-  require block.size == block_size
-  proved require blocks.is_block_at(block, book, start)
-  proved require carry.is_at(book, start), @has_read(book, start)
-  claim carry.is_at(book, start + block_size), @has_read(book, start + block_size)
-
-  marks = carry.mark(block, book, proof_only(start))
-  proof {
-    masking.offsets_follow(book, start, marks.scenes, :scene)
-    masking.offsets_follow(book, start, marks.speakers, :speaker)
-    masking.offsets_follow(book, start, marks.cues, :cue)
-    masking.offsets_follow(book, start, marks.quotes, :quote)
-    masking.offsets_follow(book, start, marks.line_breaks, :line_break)
-  }
-
-  @scenes.add(start, marks.scenes, usual: 0)
-  @speakers.add(start, marks.speakers, usual: 2)
-  @cues.add(start, marks.cues, usual: 2)
-  @quotes.add(start, marks.quotes, usual: 4)
-  @line_breaks.add(start, marks.line_breaks, usual: 4)
-}
-
 // Returns the offset of every marker of one kind, in order.
-pub fn Index.offsets(self, marker: Marker) -> [Int] {
-  match marker {
-    :scene => @scenes.all()
-    :speaker => @speakers.all()
-    :cue => @cues.all()
-    :quote => @quotes.all()
-    :line_break => @line_breaks.all()
-  }
-}
+pub fn Index.offsets(self, marker: Marker) -> [Int] { @scanner.offsets(marker) }
 
 // Returns the first marker of a kind that's at or after `from`.
 pub fn Index.next(self, marker: Marker, from: Int) -> Int? {
@@ -227,21 +94,21 @@ pub fn Index.within(self, marker: Marker, span: Span) -> [Int] {
 pub fn Index.position(self, offset: Int) -> Position {
   require 0 <= offset <= @book_size
 
-  breaks = @line_breaks.all()
+  breaks = @offsets(:line_break)
   passed = count_before(breaks, offset)
   line_start = if passed == 0 { 0 } else { breaks[passed - 1] + 1 }
   Position { line: passed + 1, column: offset - line_start + 1 }
 }
 
 // Counts the quotations, including one that's unfinished.
-pub fn Index.speech_count(self) -> Size { @quotes.all().size.ceil_div(2) }
+pub fn Index.speech_count(self) -> Size { @offsets(:quote).size.ceil_div(2) }
 
 // Returns the words of a quotation, without its quote marks. The first is number 0, and one that's
 // unfinished runs to the end of the book.
 pub fn Index.speech(self, number: Int) -> Span {
   require 0 <= number < @speech_count()
 
-  quotes = @quotes.all()
+  quotes = @offsets(:quote)
   Span { start: quotes[2 * number] + 1, end: quotes.get(2 * number + 1) else @book_size }
 }
 
@@ -250,7 +117,7 @@ pub fn Index.speech(self, number: Int) -> Span {
 pub fn Index.speech_at(self, cursor: Int) -> Span? {
   require 0 <= cursor <= @book_size
 
-  passed = count_before(@quotes.all(), cursor)
+  passed = count_before(@offsets(:quote), cursor)
   if passed % 2 == 1 { @speech(passed / 2) } else { none }
 }
 
