@@ -3,6 +3,8 @@
 
 pub module
 
+part proofs/markup
+
 // The bytes that the index records. A backslash makes the byte after it ordinary, unless that's a
 // line break, which always counts so that line numbers agree with the editor's.
 pub type Marker =
@@ -55,7 +57,9 @@ pub spec fn offsets_before(book: [u8], end: Int, marker: Marker) -> [Int] {
   if is_marker(book, end - 1, marker) { earlier + [end - 1] } else { earlier }
 }
 
-pub proof fn nothing_past_the_end(book: [u8], end: Int, marker: Marker) {
-  require end >= book.size
-  claim offsets_before(book, end, marker) == offsets_before(book, book.size, marker)
+// True if each offset is later than all those before it.
+pub spec fn is_rising(offsets: [Int]) -> Bool {
+  every later in 0..offsets.size {
+    every n in 0..later { offsets[n] < offsets[later] }
+  }
 }

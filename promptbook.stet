@@ -8,7 +8,9 @@
 
 pub module
 
-import ./markup
+part proofs/promptbook
+
+import ./markup { is_marker, is_open, is_open_since, is_rising, offsets_before }
 import ./scanner { Scanner }
 
 pub type Marker = markup.Marker
@@ -25,38 +27,74 @@ pub data Position { line: Int, column: Int }
 
 // Where each marker of a book is. Keep one for as long as the book is open, so that its buffers are
 // reused.
-pub type Index { scanner: Scanner, pub readonly book_size: Size }
+pub type Index {
+  scanner: Scanner,
+  pub readonly book_size: Size,
+  // the one that was last scanned, which only claims can read
+  pub readonly book: ProofOnly<List<u8>>,
+}
+  claim @book_size == @book.size
+  claim every marker: Marker {
+    @scanner.offsets(marker) == offsets_before(@book, @book.size, marker)
+  }
 
 // Returns the index of an empty book.
-pub fn Index.new() -> Index { Index { scanner: Scanner.new(), book_size: 0 } }
+pub fn Index.new() -> Index {
+  claim result.book.is_empty()
+
+  Index { scanner: Scanner.new(), book_size: 0, book: proof_only([]) }
+}
 
 // Replaces the index with that of `book`, which may be text or any other bytes.
 pub fn Index.scan(edit self, book: [u8]) -> Ending {
-  // The queries rely on this.
-  tested claim every marker in Marker.all { @offsets(marker).is_sorted() }
+  // The index is the one that reading a byte at a time gives, whatever it held before.
+  claim @book == book
+  claim every marker: Marker { @offsets(marker) == offsets_before(book, book.size, marker) }
+  claim every marker: Marker { @offsets(marker).is_sorted() }
 
-  // No cue comes between an opening quote mark and its closing one.
-  tested claim every cue in @offsets(:cue) { count_before(@offsets(:quote), cue) % 2 == 0 }
+  // No scene, speaker or cue comes between an opening quote mark and its closing one.
+  claim every marker in [Marker.scene, :speaker, :cue] {
+    every at in @offsets(marker) { count_before(@offsets(:quote), at) % 2 == 0 }
+  }
+
+  // A quotation is reported just when it's unfinished, and with the mark that opened it.
+  claim (result is :complete) == not is_open(book, book.size)
+  claim if result is :unfinished_quotation(opened_at) { is_open_since(book, book.size, opened_at) }
 
   @scanner.scan(book, last_size: @book_size)
-  @book_size = book.size
+  (@book_size, @book) = (book.size, proof_only(book))
+
+  proof markup.quotes_pair_up(book, book.size)
+  prove every at in 0..book.size {
+    (count_before(@offsets(:quote), at) % 2 == 1) == is_open(book, at)
+  } by {
+    @counts_markers(at, :quote)
+    markup.quotes_pair_up(book, at)
+  }
 
   quotes = @offsets(:quote)
   if quotes.size % 2 == 0 { :complete } else { :unfinished_quotation(quotes[quotes.size - 1]) }
 }
 
 // Returns the offset of every marker of one kind, in order.
-pub fn Index.offsets(self, marker: Marker) -> [Int] { @scanner.offsets(marker) }
+pub fn Index.offsets(self, marker: Marker) -> [Int] {
+  claim result == offsets_before(@book, @book_size, marker), is_rising(result)
+  claim every at in result { 0 <= at < @book_size and is_marker(@book, at, marker) }
+  claim every at in 0..@book_size {
+    if is_marker(@book, at, marker) { result.has(at) }
+  }
+
+  proof markup.offsets_are_markers(@book, @book_size, marker)
+  @scanner.offsets(marker)
+}
 
 // Returns the first marker of a kind that's at or after `from`.
 pub fn Index.next(self, marker: Marker, from: Int) -> Int? {
   spec all = @offsets(marker)
 
   claim if result is some(found) { found >= from and all.has(found) }
-  claim if all.is_sorted() {
-    every at in all {
-      if at >= from { result is some(found) and found <= at }
-    }
+  claim every at in all {
+    if at >= from { result is some(found) and found <= at }
   }
 
   try @offsets(marker).get(count_before(@offsets(marker), from))
@@ -67,10 +105,8 @@ pub fn Index.previous(self, marker: Marker, before: Int) -> Int? {
   spec all = @offsets(marker)
 
   claim if result is some(found) { found < before and all.has(found) }
-  claim if all.is_sorted() {
-    every at in all {
-      if at < before { result is some(found) and found >= at }
-    }
+  claim every at in all {
+    if at < before { result is some(found) and found >= at }
   }
 
   try @offsets(marker).get(count_before(@offsets(marker), before) - 1)
@@ -80,10 +116,9 @@ pub fn Index.previous(self, marker: Marker, before: Int) -> Int? {
 pub fn Index.within(self, marker: Marker, span: Span) -> [Int] {
   spec all = @offsets(marker)
 
-  claim if all.is_sorted() {
-    every at: Int {
-      result.has(at) == (all.has(at) and span.start <= at < span.end)
-    }
+  claim is_rising(result)
+  claim every at: Int {
+    result.has(at) == (all.has(at) and span.start <= at < span.end)
   }
 
   rest = @offsets(marker)[count_before(@offsets(marker), span.start)..]
@@ -149,7 +184,9 @@ pub fn Span.text_in(self, book: [u8]) -> Text {
 }
 
 fn count_before(sorted: [Int], offset: Int) -> Size {
+  proved require is_rising(sorted)
   claim result <= sorted.size
+  claim every n in 0..sorted.size { (sorted[n] < offset) == (n < result) }
 
   sorted.partition_point(at => at < offset)
 }
