@@ -40,6 +40,17 @@ pub spec fn is_open_since(book: [u8], at: Int, opening: Int) -> Bool {
     and every between in opening + 1..at { not is_unescaped(book, between, '"') }
 }
 
+// Counts the quotations that open before `end`.
+pub spec fn speeches_before(book: [u8], end: Int) -> Int {
+  if end <= 0 { return 0 }
+  speeches_before(book, end - 1) + Int(is_open(book, end) and not is_open(book, end - 1))
+}
+
+// True if these bytes are all the words of one quotation, up to its closing mark or the book's end.
+pub spec fn is_speech(book: [u8], start: Int, end: Int) -> Bool {
+  is_open_since(book, end, start - 1) and (end == book.size or is_unescaped(book, end, '"'))
+}
+
 pub spec fn is_marker(book: [u8], at: Int, marker: Marker) -> Bool {
   match marker {
     :scene => is_unescaped(book, at, '#') and not is_open(book, at)

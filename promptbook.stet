@@ -10,7 +10,9 @@ pub module
 
 part proofs/promptbook
 
-import ./markup { is_marker, is_open, is_open_since, is_rising, offsets_before }
+import ./markup {
+  is_marker, is_open, is_open_since, is_rising, is_speech, offsets_before, speeches_before,
+}
 import ./scanner { Scanner }
 
 pub type Marker = markup.Marker
@@ -128,7 +130,13 @@ pub fn Index.within(self, marker: Marker, span: Span) -> [Int] {
 // Returns the line and column of an offset, which may be the book's end.
 pub fn Index.position(self, offset: Int) -> Position {
   require 0 <= offset <= @book_size
+  claim result.line == 1 + @book[..offset].count(byte => byte == '\n')
+  claim 0 <= offset + 1 - result.column <= offset
+    and (offset + 1 - result.column == 0 or @book[offset + 1 - result.column - 1] == '\n')
+  claim every at in offset + 1 - result.column..offset { @book[at] != '\n' }
 
+  proof @counts_markers(offset, :line_break)
+  proof markup.line_breaks_end_lines(@book, offset)
   breaks = @offsets(:line_break)
   passed = count_before(breaks, offset)
   line_start = if passed == 0 { 0 } else { breaks[passed - 1] + 1 }
@@ -136,13 +144,26 @@ pub fn Index.position(self, offset: Int) -> Position {
 }
 
 // Counts the quotations, including one that's unfinished.
-pub fn Index.speech_count(self) -> Size { @offsets(:quote).size.ceil_div(2) }
+pub fn Index.speech_count(self) -> Size {
+  claim result == speeches_before(@book, @book_size)
+
+  proof markup.quotes_pair_up(@book, @book_size)
+  @offsets(:quote).size.ceil_div(2)
+}
 
 // Returns the words of a quotation, without its quote marks. The first is number 0, and one that's
 // unfinished runs to the end of the book.
 pub fn Index.speech(self, number: Int) -> Span {
   require 0 <= number < @speech_count()
+  claim is_speech(@book, result.start, result.end),
+    speeches_before(@book, result.start - 1) == number
 
+  // Nothing that's said is a scene, a speaker or a cue.
+  claim every marker in [Marker.scene, :speaker, :cue] {
+    every at in @offsets(marker) { at < result.start or at >= result.end }
+  }
+
+  proof markup.speech_after(@book, number)
   quotes = @offsets(:quote)
   Span { start: quotes[2 * number] + 1, end: quotes.get(2 * number + 1) else @book_size }
 }
@@ -151,7 +172,13 @@ pub fn Index.speech(self, number: Int) -> Span {
 // its offset, so it's inside from just after the opening mark to just before the closing one.
 pub fn Index.speech_at(self, cursor: Int) -> Span? {
   require 0 <= cursor <= @book_size
+  claim (result is not none) == is_open(@book, cursor)
+  claim if result is some(words) {
+    is_speech(@book, words.start, words.end) and words.start <= cursor <= words.end
+  }
 
+  proof @counts_markers(cursor, :quote)
+  proof markup.quotes_pair_up(@book, cursor)
   passed = count_before(@offsets(:quote), cursor)
   if passed % 2 == 1 { @speech(passed / 2) } else { none }
 }
@@ -160,12 +187,34 @@ pub fn Index.speech_at(self, cursor: Int) -> Span? {
 // of any kind or the end of the line.
 pub fn Index.label(self, offset: Int) -> Span {
   require 0 <= offset < @book_size
+  claim result.start == offset + 1, result.start <= result.end <= @book_size
+  claim result.end == @book_size
+    or any marker in Marker.all { is_marker(@book, result.end, marker) }
+  claim every marker in Marker.all {
+    every at in result.start..result.end { not is_marker(@book, at, marker) }
+  }
+
+  // A label never spills onto the next line, or into what's said.
+  claim every at in result.start..result.end {
+    @book[at] != '\n' and is_open(@book, at + 1) == is_open(@book, result.start)
+  }
 
   var end: Int = @book_size
-  for marker in Marker.all {
+  for done, marker in Marker.all {
+    invariant offset < end <= @book_size
+    invariant end == @book_size or any stop in Marker.all { is_marker(@book, end, stop) }
+    invariant every stop in Marker.all[..done] {
+      every at in offset + 1..end { not is_marker(@book, at, stop) }
+    }
+
     if @next(marker, from: offset + 1) is some(at) { end = min(end, at) }
   }
 
+  prove every at in offset + 1..end {
+    not is_marker(@book, at, :quote) and not is_marker(@book, at, :line_break)
+  }
+
+  prove every at in offset + 1..end + 1 { is_open(@book, at) == is_open(@book, offset + 1) }
   Span { start: offset + 1, end }
 }
 

@@ -43,6 +43,41 @@ pub proof fn quotes_pair_up(book: [u8], end: Int) {
 
   claim is_open(book, end) == (quotes.size % 2 == 1)
   claim if is_open(book, end) { is_open_since(book, end, quotes[quotes.size - 1]) }
+  claim speeches_before(book, end) == (quotes.size + 1) / 2
 
   if end > 0 { quotes_pair_up(book, end - 1) }
+}
+
+pub proof fn line_breaks_end_lines(book: [u8], end: Int) {
+  spec breaks = offsets_before(book, end, :line_break)
+  spec line_start = if breaks.is_empty() { 0 } else { breaks[breaks.size - 1] + 1 }
+
+  require 0 <= end <= book.size
+
+  claim breaks.size == book[..end].count(byte => byte == '\n')
+  claim 0 <= line_start <= end and (line_start == 0 or book[line_start - 1] == '\n')
+  claim every at in line_start..end { book[at] != '\n' }
+
+  if end > 0 { line_breaks_end_lines(book, end - 1) }
+}
+
+// The words from an even-numbered quote mark to the next one are a speech.
+pub proof fn speech_after(book: [u8], number: Int) {
+  spec quotes = offsets_before(book, book.size, :quote)
+
+  require 0 <= 2 * number < quotes.size
+
+  spec opening = quotes[2 * number]
+  spec end = quotes.get(2 * number + 1) else book.size
+  claim is_speech(book, opening + 1, end), speeches_before(book, opening) == number
+  claim every at in opening + 1..=end { is_open(book, at) }
+
+  offsets_are_markers(book, book.size, :quote)
+  offsets_split(book, opening, book.size, :quote)
+  prove offsets_before(book, opening, :quote).size == 2 * number
+  quotes_pair_up(book, opening)
+  offsets_split(book, end, book.size, :quote)
+  prove offsets_before(book, end, :quote).size == 2 * number + 1
+  quotes_pair_up(book, end)
+  prove every at in opening + 1..end + 1 { is_open(book, at) }
 }
