@@ -16,6 +16,9 @@ pub type Group = Int where 0 <= it < chunk_groups
 pub type GroupCount = Int where 1 <= it <= chunk_groups
 type Block = Int where 0 <= it < chunk_blocks
 
+// Where a chunk begins. No list of bytes can be longer than this, so adding to it can't overflow.
+type Start = Int where 0 <= it <= 1 << 48
+
 // The masks that have been put since the last flush.
 type Held = ProofOnly<List<u64>>
 
@@ -60,7 +63,7 @@ pub inline fn Sparse.put(edit self, group: Group, row: Row) {
 }
 
 // Adds the offsets of the chunk that begins at `start`.
-pub inline fn Sparse.flush(edit self, edit into: Offsets, start: Size, usual: Int) {
+pub inline fn Sparse.flush(edit self, edit into: Offsets, start: Start, usual: Int) {
   require 0 <= usual <= block_size
   claim into.all() == (old into).all() + offsets.of_masks(old @held, (old @held).size, start)
   claim @held.is_empty()
@@ -256,7 +259,7 @@ inline fn store_word(edit gathered: [u8; gathered_size], at: Size, word: u64) {
 }
 
 // Adds the offsets of the chunk that begins at `start`, and has `count` groups.
-pub simd fn Dense.flush(edit self, edit into: Offsets, start: Size, count: GroupCount) {
+pub simd fn Dense.flush(edit self, edit into: Offsets, start: Start, count: GroupCount) {
   proved require @held.size == count * lanes, @blocks_gathered() == count * lanes
   claim into.all() == (old into).all() + offsets.of_masks(old @held, count * lanes, start)
   claim @held.is_empty(), @blocks_gathered() == 0
@@ -281,7 +284,7 @@ pub simd fn Dense.flush(edit self, edit into: Offsets, start: Size, count: Group
 }
 
 // Writes the gathered offsets, which are right for the blocks that aren't crowded.
-inline fn Dense.widen(self, edit room: [Int], start: Size, total: Gathered) {
+inline fn Dense.widen(self, edit room: [Int], start: Start, total: Gathered) {
   require total < too_many, room.size == total + lanes
   claim every at in 0..total { room[at] == start + distance_at(@gathered, at) }
 
@@ -295,7 +298,7 @@ inline fn Dense.widen(self, edit room: [Int], start: Size, total: Gathered) {
 }
 
 // Writes the offsets of the crowded blocks, over what `widen` left in their places.
-inline fn Dense.mend(self, edit room: [Int], start: Size) {
+inline fn Dense.mend(self, edit room: [Int], start: Start) {
   spec total = @places[@places.size - 1]
 
   proved require @blocks_gathered() == @held.size, total < too_many, total <= room.size

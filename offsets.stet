@@ -61,7 +61,11 @@ pub inline fn Offsets.room(edit self, size: Size) -> edit [Int] {
 }
 
 // Takes the first `added` slots of the room as offsets.
-pub inline fn Offsets.keep(edit self, added: Size) { @count += added }
+pub inline fn Offsets.keep(edit self, added: Size) {
+  require @count + added <= @slots.size
+
+  @count += added
+}
 
 // Adds an offset for each bit of a mask, for the block that begins at `start`.
 pub inline fn Offsets.add(edit self, start: Size, mask: u64, usual: Int) {

@@ -8,6 +8,9 @@
 
 pub module
 
+// A panic would cost the editor whatever has been typed since it last saved.
+must not panic
+
 part proofs/promptbook
 
 import ./markup {
@@ -146,6 +149,7 @@ pub fn Index.position(self, offset: Int) -> Position {
 // Counts the quotations, including one that's unfinished.
 pub fn Index.speech_count(self) -> Size {
   claim result == speeches_before(@book, @book_size)
+  claim result == (@offsets(:quote).size + 1) / 2
 
   proof markup.quotes_pair_up(@book, @book_size)
   @offsets(:quote).size.ceil_div(2)
