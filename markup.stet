@@ -74,3 +74,22 @@ pub spec fn is_rising(offsets: [Int]) -> Bool {
     every n in 0..later { offsets[n] < offsets[later] }
   }
 }
+
+// The rules above could themselves be wrong, so this says what has to come of them, in plain bytes.
+// Where no quote mark has a backslash before it, a marker is never indexed after an odd number of
+// them, and always is after an even number, unless it has a backslash before it.
+pub proof fn only_dialogue_is_hidden(book: [u8], at: Int) {
+  require 0 <= at < book.size
+  require every k in 1..at { book[k] != '"' or book[k - 1] != '\\' }
+  claim if book[..at].count(byte => byte == '"') % 2 == 1 {
+    every marker in [Marker.scene, :speaker, :cue] { not is_marker(book, at, marker) }
+  } else if at == 0 or book[at - 1] != '\\' {
+    is_marker(book, at, :scene) == (book[at] == '#')
+      and is_marker(book, at, :speaker) == (book[at] == '@')
+      and is_marker(book, at, :cue) == (book[at] == '*')
+  }
+
+  prove every k in 0..at + 1 {
+    is_open(book, k) == (book[..k].count(byte => byte == '"') % 2 == 1)
+  }
+}

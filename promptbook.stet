@@ -52,6 +52,8 @@ pub fn Index.new() -> Index {
 
 // Replaces the index with that of `book`, which may be text or any other bytes.
 pub fn Index.scan(edit self, book: [u8]) -> Ending {
+  claim terminates
+
   // The index is the one that reading a byte at a time gives, whatever it held before.
   claim @book == book
   claim every marker: Marker { @offsets(marker) == offsets_before(book, book.size, marker) }
