@@ -1,6 +1,8 @@
 // Does for eight blocks at once what blocks.stet does for one, with a block's mask in each lane of
 // a vector. None of it branches on the text.
 
+part proofs/groups
+
 import ./bits { odd_bits }
 import ./blocks { Carry, block_size }
 
@@ -51,15 +53,26 @@ pub inline fn escaped(edit carry: Carry, backslashes: Row) -> Row {
   odd_endings = u64(lanes_where(k => has_last_bit(backslashes[k] & ~runs[k])))
   full = u64(lanes_where(k => backslashes[k] == u64.max_value()))
   carried = (2 * odd_endings + full + carry.escaped) ^ full
+  proof escapes_carry(odd_endings, full, carry.escaped, carried)
   carry.escaped = (carried >> lanes) & 1
 
   // Adding 1 flips a run at the start of the block and the bit after it, which are just the bytes
   // that an escaped first byte changes.
   starts_escaped = u8.wrap(carried)
-  row_of(k => {
+  found = row_of(k => {
     flipped = if has_lane(starts_escaped, k) { backslashes[k] +% 1 } else { backslashes[k] }
     runs[k] ^ odd_bits ^ flipped
   })
+
+  prove every k in 0..lanes { has_lane(starts_escaped, k) == has_bit(carried, k) }
+  prove every k in 0..lanes {
+    found[k] == ((backslashes[k] & ~found[k]) <<% 1) | u64(has_bit(carried, k))
+      and (backslashes[k] & ~found[k]) >> 63 == u64(has_bit(carried, k + 1))
+  } by {
+    block_escapes(backslashes[k], runs[k], has_bit(carried, k), found[k])
+  }
+
+  found
 }
 
 // Returns the bytes that are dialogue in the book's next group, given its unescaped quote marks.
@@ -76,12 +89,28 @@ pub inline fn dialogue(edit carry: Carry, quotes: Row) -> Row {
 
   // A second prefix XOR, of a bit from each lane, finds the blocks that start inside dialogue.
   var odd = u64(lanes_where(k => has_last_bit(sums[k])))
+  spec flips = odd
   odd ^= odd << 1
   odd ^= odd << 2
   odd ^= odd << 4
   carried = (odd << 1) ^ carry.dialogue
+  prove u64(has_bit(carried, 0)) == carry.dialogue >> 63
+  prove every k in 0..lanes {
+    has_bit(carried, k + 1) == (has_bit(carried, k) != has_bit(flips, k))
+  } by bits
+
   carry.dialogue = blocks.spread((carried >> lanes) & 1)
 
   starts_inside = u8.wrap(carried)
-  row_of(k => if has_lane(starts_inside, k) { ~sums[k] } else { sums[k] })
+  found = row_of(k => if has_lane(starts_inside, k) { ~sums[k] } else { sums[k] })
+
+  prove every k in 0..lanes { has_lane(starts_inside, k) == has_bit(carried, k) }
+  prove every k in 0..lanes {
+    found[k] ^ quotes[k] == (found[k] <<% 1) | u64(has_bit(carried, k))
+      and found[k] >> 63 == u64(has_bit(carried, k + 1))
+  } by {
+    block_dialogue(quotes[k], has_bit(carried, k), found[k])
+  }
+
+  found
 }
