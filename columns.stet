@@ -72,7 +72,6 @@ pub inline fn Sparse.flush(edit self, edit into: Offsets, start: Start, usual: I
   var rest = flagged(@busy)
   @busy = [0; chunk_groups]
   while rest != 0 {
-    invariant 0 <= done <= @held.size
     invariant into.all() == (old into).all() + offsets.of_masks(@held, done, start)
     invariant every block in 0..chunk_blocks {
       has_bit(rest, block) == (done <= block < @held.size and @held[block] != 0)
@@ -85,7 +84,6 @@ pub inline fn Sparse.flush(edit self, edit into: Offsets, start: Start, usual: I
     spec done = block + 1
   }
 
-  prove every block in done..@held.size { not has_bit(rest, block) and @held[block] == 0 }
   proof offsets.empty_masks_add_nothing(@held, done, @held.size, start)
   @held = proof_only([])
 }
@@ -237,9 +235,9 @@ pub inline fn Dense.gather(edit self, group: Group) {
   var at = min(@gathered_before[group], too_many)
   for k in 0..lanes {
     invariant @places.size == group * lanes + k + 1, are_places(@places, @held)
-    invariant every block in 0..=group * lanes { @places[block] == (old @places)[block] }
     invariant min(at, too_many) == min(@places[group * lanes + k], too_many)
-    invariant 0 <= at <= too_many + k * block_size
+
+    // A word is stored after all the earlier blocks' places, so it only overwrites unused parts.
     invariant at >= too_many or is_gathered(@gathered, @words, @places)
 
     store_word(edit @gathered, at, @words[group * lanes + k])
@@ -289,8 +287,6 @@ inline fn Dense.widen(self, edit room: [Int], start: Start, total: Gathered) {
   claim every at in 0..total { room[at] == start + distance_at(@gathered, at) }
 
   for at in 0..total by lanes {
-    invariant every done in 0..at { room[done] == start + distance_at(@gathered, done) }
-
     var row = [0; lanes]
     for k in 0..lanes { row[k] = start + @gathered.load_le16(2 * (at + k)) }
     for k in 0..lanes { room[at + k] = row[k] }

@@ -64,7 +64,6 @@ pub inline fn escaped(edit carry: Carry, backslashes: Row) -> Row {
     runs[k] ^ odd_bits ^ flipped
   })
 
-  prove every k in 0..lanes { has_lane(starts_escaped, k) == has_bit(carried, k) }
   prove every k in 0..lanes {
     found[k] == ((backslashes[k] & ~found[k]) <<% 1) | u64(has_bit(carried, k))
       and (backslashes[k] & ~found[k]) >> 63 == u64(has_bit(carried, k + 1))

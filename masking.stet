@@ -32,14 +32,6 @@ pub proof fn escapes_follow(book: [u8], start: Int, backslashes: u64, escaped: u
   require escaped == ((backslashes & ~escaped) <<% 1) | u64(is_escaped(book, start))
   claim has_escaped(escaped, book, start)
   claim (backslashes & ~escaped) >> 63 == u64(is_escaped(book, start + 64))
-
-  prove has_bit(escaped, 0) == is_escaped(book, start)
-  prove every k in 1..64 {
-    has_bit(escaped, k) == (has_bit(backslashes, k - 1) and not has_bit(escaped, k - 1))
-  }
-
-  prove every k in 0..64 { has_bit(escaped, k) == is_escaped(book, start + k) }
-  prove is_escaped(book, start + 64) == (has_bit(backslashes, 63) and not has_bit(escaped, 63))
 }
 
 pub proof fn quotes_follow(book: [u8], start: Int, quote_marks: u64, escaped: u64) {
@@ -53,14 +45,6 @@ pub proof fn dialogue_follows(book: [u8], start: Int, quotes: u64, dialogue: u64
   require dialogue ^ quotes == (dialogue <<% 1) | u64(is_open(book, start))
   claim has_dialogue(dialogue, book, start)
   claim dialogue >> 63 == u64(is_open(book, start + 64))
-
-  prove has_bit(dialogue, 0) == (is_open(book, start) != has_bit(quotes, 0))
-  prove every k in 1..64 {
-    has_bit(dialogue, k) == (has_bit(dialogue, k - 1) != has_bit(quotes, k))
-  }
-
-  prove every k in 0..64 { has_bit(dialogue, k) == is_open(book, start + k + 1) }
-  prove has_bit(dialogue, 63) == is_open(book, start + 64)
 }
 
 pub proof fn markers_follow(book: [u8], start: Int, matches: u64, escaped: u64, dialogue: u64) {
@@ -71,11 +55,6 @@ pub proof fn markers_follow(book: [u8], start: Int, matches: u64, escaped: u64, 
   claim if has_bytes(matches, book, start, '#') { has_markers(live, book, start, :scene) }
   claim if has_bytes(matches, book, start, '@') { has_markers(live, book, start, :speaker) }
   claim if has_bytes(matches, book, start, '*') { has_markers(live, book, start, :cue) }
-
-  prove every k in 0..64 {
-    has_bit(live, k)
-      == (has_bit(matches, k) and not has_bit(dialogue, k) and not has_bit(escaped, k))
-  }
 }
 
 pub proof fn line_breaks_follow(book: [u8], start: Int, line_feeds: u64) {

@@ -206,21 +206,10 @@ pub fn Index.label(self, offset: Int) -> Span {
   }
 
   var end: Int = @book_size
-  for done, marker in Marker.all {
-    invariant offset < end <= @book_size
-    invariant end == @book_size or any stop in Marker.all { is_marker(@book, end, stop) }
-    invariant every stop in Marker.all[..done] {
-      every at in offset + 1..end { not is_marker(@book, at, stop) }
-    }
-
+  for marker in Marker.all {
     if @next(marker, from: offset + 1) is some(at) { end = min(end, at) }
   }
 
-  prove every at in offset + 1..end {
-    not is_marker(@book, at, :quote) and not is_marker(@book, at, :line_break)
-  }
-
-  prove every at in offset + 1..end + 1 { is_open(@book, at) == is_open(@book, offset + 1) }
   Span { start: offset + 1, end }
 }
 

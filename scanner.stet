@@ -110,6 +110,7 @@ simd fn Scanner.add_blocks(edit self, edit carry: Carry, book: [u8], from: Size)
 
   var start = from
   while start + block_size <= book.size {
+    // Between blocks, the scanner knows just what a reader would.
     invariant carry.is_at(book, start), @has_read(book, start)
 
     @add_block(edit carry, book[start..start + block_size], proof_only(book), start)

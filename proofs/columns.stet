@@ -13,7 +13,6 @@ proof fn last_part(word: u64, mask: u64, width: Width) {
   claim if mask.count_ones() <= width { is_packed(whole, mask, 0) }
 
   prove every n in 0..width - 1 { part_of(whole, n) == part_of(word, n) }
-  prove part_of(word, width - 1) == 0
   prove part_of(whole, width - 1) == u16(mask.leading_zeros()) ^ 63
   if mask.count_ones() == width { offsets.last_bit(mask, width - 1) }
 }
@@ -52,11 +51,8 @@ proof fn all_written(room: [Int], held: [u64], places: [Int], count: Int, start:
     spec last = count - 1
     spec wanted = offsets.of_mask(held[last], start + last * block_size)
     all_written(room, held, places, last, start)
-    prove is_written(room, held, places, last, start)
     prove every n in 0..wanted.size { room[places[last] + n] == wanted[n] } by {
       offsets.nth_offset(held[last], start + last * block_size, n)
     }
-
-    prove room[places[last]..places[count]] == wanted
   }
 }

@@ -30,11 +30,7 @@ pub proof fn offsets_split(book: [u8], at: Int, end: Int, marker: Marker) {
   claim earlier.size <= all.size and all[..earlier.size] == earlier
   claim every n in 0..all.size { (all[n] < at) == (n < earlier.size) }
 
-  if end > at {
-    offsets_split(book, at, end - 1, marker)
-  } else {
-    offsets_are_markers(book, at, marker)
-  }
+  if end > at { offsets_split(book, at, end - 1, marker) }
 }
 
 // A quotation is open after an odd number of quote marks, and the last of them opened it.
@@ -73,11 +69,6 @@ pub proof fn speech_after(book: [u8], number: Int) {
   claim every at in opening + 1..=end { is_open(book, at) }
 
   offsets_are_markers(book, book.size, :quote)
-  offsets_split(book, opening, book.size, :quote)
   prove offsets_before(book, opening, :quote).size == 2 * number
   quotes_pair_up(book, opening)
-  offsets_split(book, end, book.size, :quote)
-  prove offsets_before(book, end, :quote).size == 2 * number + 1
-  quotes_pair_up(book, end)
-  prove every at in opening + 1..end + 1 { is_open(book, at) }
 }

@@ -11,5 +11,6 @@ proof fn Index.counts_markers(self, at: Int, marker: Marker) {
   claim count_before(@offsets(marker), at) == earlier.size
   claim @offsets(marker)[..earlier.size] == earlier
 
+  // The markers before `at` come first in the index, and so are those that a search passes.
   markup.offsets_split(@book, at, @book_size, marker)
 }
