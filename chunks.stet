@@ -9,7 +9,8 @@ import ./groups { Row, group_size, lanes, row_of }
 import ./markup { Marker }
 import ./masking { all_have_bytes, all_have_markers }
 
-// The blocks of one group, which stay in registers while they're compared.
+// The blocks of one group, which stay in registers while they're compared. Proofs also need to know
+// where they came from.
 type Blocks {
   bytes: [[u8; block_size]; lanes],
   book: ProofOnly<List<u8>>,
@@ -199,6 +200,7 @@ pub simd fn Chunk.mark(edit self, edit carry: Carry, book: [u8], start: Size, co
     @cues.put(group, without(@asterisks.row(group), hidden))
     @speakers.put(group, without(@at_signs.row(group), hidden), width: 2)
 
+    // Each row that was put is the book's. Two rings were read before this pass added to them.
     spec at = start + group * group_size
     proof {
       row_has_bytes(before.backslashes, book, start, group, '\\')

@@ -104,6 +104,7 @@ pub type Dense {
   pub readonly held: Held = proof_only([]),
   places: ProofOnly<List<Int>> = proof_only([0]),
 }
+  // What `put` has done.
   claim @held.size <= chunk_blocks
   claim every block in 0..@held.size {
     @masks[block] == @held[block] and @counts[block] == @held[block].count_ones()
@@ -112,8 +113,8 @@ pub type Dense {
     is_flagged(@crowded, block) or is_packed(@words[block], @held[block], block * block_size)
   }
   claim every block in @held.size..chunk_blocks { not is_flagged(@crowded, block) }
-  // `places` has the number of offsets before each block that's been gathered, and then their
-  // total.
+  // What `gather` has done. `places` has the number of offsets before each block that it has
+  // reached, and then their total.
   claim are_places(@places, @held)
   claim every group in 0..=(@places.size - 1) / lanes {
     min(@gathered_before[group], too_many) == min(@places[group * lanes], too_many)
@@ -143,6 +144,7 @@ spec fn is_gathered(gathered: [u8], words: [u64], places: [Int]) -> Bool {
   }
 }
 
+// Returns the 16-bit number in one place.
 spec fn distance_at(gathered: [u8], at: Int) -> u16 {
   if 0 <= 2 * at <= gathered.size - 2 { gathered.load_le16(2 * at) } else { 0 }
 }
@@ -160,6 +162,7 @@ type Gathered = Int where 0 <= it <= too_many + groups.group_size
 const block_starts: List<u64> =
   List.filled_by(chunk_blocks, block => u64(block * block_size) * 0x0001_0001_0001_0001)
 
+// Returns one of a word's four 16-bit parts, counting from the lowest.
 spec fn part_of(word: u64, n: Int) -> u16 { u16.wrap(word >> (16 * n.clamp(0, 3))) }
 
 // True if a word has the offset of each bit of a mask, for the block that begins at `start`.

@@ -68,6 +68,13 @@ pub spec fn offsets_before(book: [u8], end: Int, marker: Marker) -> [Int] {
   if is_marker(book, end - 1, marker) { earlier + [end - 1] } else { earlier }
 }
 
+// True if the line that has the offset `of` begins at `start`.
+pub spec fn is_line_start(book: [u8], start: Int, of: Int) -> Bool {
+  0 <= start <= of
+    and (start == 0 or is_byte(book, start - 1, '\n'))
+    and every at in start..of { not is_byte(book, at, '\n') }
+}
+
 // True if each offset is later than all those before it.
 pub spec fn is_rising(offsets: [Int]) -> Bool {
   every later in 0..offsets.size {

@@ -35,7 +35,7 @@ pub data Position { line: Int, column: Int }
 pub type Index {
   scanner: Scanner,
   pub readonly book_size: Size,
-  // the one that was last scanned, which only claims can read
+  // The book that was last scanned. It isn't stored, and only claims can read it.
   pub readonly book: ProofOnly<List<u8>>,
 }
   claim @book_size == @book.size
@@ -136,9 +136,7 @@ pub fn Index.within(self, marker: Marker, span: Span) -> [Int] {
 pub fn Index.position(self, offset: Int) -> Position {
   require 0 <= offset <= @book_size
   claim result.line == 1 + @book[..offset].count(byte => byte == '\n')
-  claim 0 <= offset + 1 - result.column <= offset
-    and (offset + 1 - result.column == 0 or @book[offset + 1 - result.column - 1] == '\n')
-  claim every at in offset + 1 - result.column..offset { @book[at] != '\n' }
+  claim markup.is_line_start(@book, offset - (result.column - 1), of: offset)
 
   proof @counts_markers(offset, :line_break)
   proof markup.line_breaks_end_lines(@book, offset)
@@ -151,7 +149,7 @@ pub fn Index.position(self, offset: Int) -> Position {
 // Counts the quotations, including one that's unfinished.
 pub fn Index.speech_count(self) -> Size {
   claim result == speeches_before(@book, @book_size)
-  claim result == (@offsets(:quote).size + 1) / 2
+  claim result == (@offsets(:quote).size + 1) / 2  // This one removes guards from its callers.
 
   proof markup.quotes_pair_up(@book, @book_size)
   @offsets(:quote).size.ceil_div(2)

@@ -51,8 +51,7 @@ pub proof fn line_breaks_end_lines(book: [u8], end: Int) {
   require 0 <= end <= book.size
 
   claim breaks.size == book[..end].count(byte => byte == '\n')
-  claim 0 <= line_start <= end and (line_start == 0 or book[line_start - 1] == '\n')
-  claim every at in line_start..end { book[at] != '\n' }
+  claim is_line_start(book, line_start, of: end)
 
   if end > 0 { line_breaks_end_lines(book, end - 1) }
 }
