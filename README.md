@@ -17,7 +17,8 @@ on every keystroke.
 Anything else is a stage direction, and isn't indexed.
 
 ## Using it
-Add the package with `stet add PATH_TO_THIS_FOLDER theatre/promptbook`.
+Add the package with `stet add PATH_TO_THIS_FOLDER theatre/promptbook`. That proves on your machine
+that it can't panic, which takes about half a minute the first time.
 
 ```stet
 import theatre/promptbook { Index }
@@ -70,8 +71,8 @@ offsets.stet then writes out the markers that are left. It branches only on how 
 
 A book of 4 KiB or more takes the same steps eight blocks at a time, with a block's mask in each
 lane of a vector (groups.stet). chunks.stet runs them over 4 KiB of the book, and columns.stet turns
-that chunk's masks into offsets. Only the last 1.5 KiB or less goes a block at a time. Every scan
-reads the whole book, on one core.
+that chunk's masks into offsets. Only the last 1.5 KiB or less goes a block at a time. scanner.stet
+joins the two. Every scan reads the whole book, on one core.
 
 To time an editor's session of 50,000 keystrokes, and then some harder books:
 
@@ -91,19 +92,35 @@ twice what's needed, or half the book's size each if it starts with a crowd of m
 touch what they use, and they never shrink.
 
 ## What's proved, and what's tested
-Proved:
-- For every 64-bit mask, the prefix XOR and the escape arithmetic give what going a bit at a time
-  would. So do the versions for eight blocks at once, including what each block passes to the next.
-- If the index's offsets are in order, `next` and `previous` return the nearest one and never skip
-  any, and `within` returns those in the span and no others. That they're in order is only tested.
+markup.stet states the markup's rules a byte at a time, and the claims in promptbook.stet use its
+words. It's a public module, so your own claims can use them too, with `index.book`.
 
-Only tested:
-- The index is the one that a byte-at-a-time reader (tests/plain.stet) produces, nothing in dialogue
-  is taken for a cue, and an unfinished quotation is reported where it opened. The tests use
-  generated books both short and long, runs of escapes across blocks and chunks, and every length of
-  last block. Comparing the bytes, joining up the chunks and writing the offsets have no proof.
-- test/replay.sh repeats that comparison in the built program, after each of a thousand keystrokes
-  on half a megabyte. It also fails if the median scan takes over 3 ms. test/session.sh checks a
-  checksum of all the answers in the editor's session. Both run with and without AVX-512.
-- A scan leaves nothing of the last one behind, and a buffer that's refilled doesn't grow.
-- Speeches, labels and positions.
+Proved, for every book of any length, and whatever the index held before:
+- `scan` leaves just the offsets that the rules give, in order. That covers short books and long
+  ones, from comparing the bytes to writing the offsets. A plain byte-at-a-time reader
+  (tests/plain.stet) is proved to give the same index and the same ending (tests/agreement.stet).
+- Nothing in dialogue is taken for a cue, a speaker or a scene.
+- A quotation is reported as unfinished just when it is, with the quote mark that opened it.
+- `next` and `previous` return the nearest marker and never skip one, and `within` returns those in
+  the span, in order, and no others.
+- `position` gives the line and column that counting line feeds would.
+- `speech_count` counts the quotations, `speech` gives all the words of the one with that number,
+  and `speech_at` gives those of the one that the cursor is in, or none if it's in none.
+- `label` runs to the next marker or the book's end, and never onto another line or into a speech.
+- A scan always ends, and no call panics unless it's given an offset, a number or a span that's out
+  of range. Running out of memory isn't covered.
+
+The proofs stop at these, which are only tested:
+- The text that `text_in` makes of a span: undoing escapes, trimming, and bytes that aren't UTF-8.
+  Nothing checks that the book you give it is the one that was scanned.
+- Memory. A scan allocates when a buffer is outgrown, or to size the buffers for a much longer book.
+  tests/typing.tests checks that this is rare while typing, and that deleting and retyping allocate
+  nothing.
+- Speed. test/replay.sh fails if the median scan of half a megabyte takes over 3 ms.
+- The machine code, since the proofs are about the source. test/replay.sh compares the built scanner
+  with the plain reader after each of a thousand keystrokes, and test/session.sh checks a checksum
+  of all the answers in the editor's session. Both run with and without AVX-512.
+- The demo.
+
+To follow the proof of `scan`, start at scanner.stet. masking.stet says what each mask has to hold,
+and proofs/ has the other lemmas.
