@@ -106,7 +106,8 @@ Proved, for every book of any length, and whatever the index held before:
 - `position` gives the line and column that counting line feeds would.
 - `speech_count` counts the quotations, `speech` gives all the words of the one with that number,
   and `speech_at` gives those of the one that the cursor is in, or none if it's in none.
-- `label` runs to the next marker or the book's end, and never onto another line or into a speech.
+- `label` runs to the next marker or the book's end, and never crosses a line break or the edge of a
+  speech.
 - A scan always ends, and no call panics unless it's given an offset, a number or a span that's out
   of range. Running out of memory isn't covered.
 

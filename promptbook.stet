@@ -198,7 +198,7 @@ pub fn Index.label(self, offset: Int) -> Span {
     every at in result.start..result.end { not is_marker(@book, at, marker) }
   }
 
-  // A label never spills onto the next line, or into what's said.
+  // A label never crosses a line break, or the edge of a speech.
   claim every at in result.start..result.end {
     @book[at] != '\n' and is_open(@book, at + 1) == is_open(@book, result.start)
   }
