@@ -1,0 +1,24 @@
+#!/bin/sh
+set -e
+# Half a megabyte, of which half is one speech and half is the cues that follow it. Its sheet takes
+# a few hundredths of a second.
+mkdir -p tmp
+stet build demo/main.stet -o tmp/cue_sheet
+awk 'BEGIN {
+  printf "@MAUD \""
+  for (n = 1; n <= 16000; n++) print "the lamp is out"
+  print "tonight\""
+  for (n = 1; n <= 26000; n++) print "*LX " n
+}' > tmp/crowded.book
+awk 'BEGIN {
+  for (n = 1; n <= 26000; n++) {
+    print 16001 + n "  LX " n
+    print "         after \"... the lamp is out tonight\""
+  }
+}' > tmp/crowded.expected
+
+timeout 5 tmp/cue_sheet tmp/crowded.book > tmp/crowded.sheet || {
+  echo "the demo failed, or took over 5 seconds" >&2
+  exit 1
+}
+cmp tmp/crowded.expected tmp/crowded.sheet
