@@ -1,3 +1,5 @@
+import sim
+
 fn sheet_of(book: Str) -> Text {
   var index = Index.new()
   _ = index.scan(book)
@@ -17,4 +19,34 @@ test "a cue follows the last words of its own scene" {
     "    5  LX 2",
     "    6  LX 3",
   ]
+}
+
+table Part   | text: Str {
+  scene      | "# Act\n"
+  speaker    | "@MAUD "
+  cue        | "*LX 1\n"
+  quote      | "\""
+  word       | "lamp "
+  letter     | "a"
+  line_break | "\n"
+}
+
+type Repeats = Int where 0 <= it <= 300
+
+// A long label or a long speech, and then a long run of something else.
+data Passage { opening: Part, filling: Part, length: Repeats, after: Part, count: Repeats }
+
+fn Passage.written(self) -> Text {
+  closing = if @opening is :quote { "\"" } else { "" }
+  "{@opening.text.trim()}{@filling.text.repeat(@length)}{closing}\n{@after.text.repeat(@count)}"
+}
+
+// Every text that's read out of the book is allocated, so that measures the work without a clock.
+test "the work is in proportion to the book and its sheet" (passages: [Passage; 6]) {
+  book = passages.map(passage => passage.written()).join("")
+  var index = Index.new(), sheet = ""
+  _ = index.scan(book)
+  work = sim.bytes_allocated(() => { sheet = cue_sheet(index, book) })
+  smallest_texts = 128 * index.speech_count()  // what a speech takes, however short it is
+  expect work <= 30 * (book.size + sheet.size) + smallest_texts
 }
