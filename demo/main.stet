@@ -1,10 +1,13 @@
 // Prints the cue sheet of a prompt book: each cue, under its scene, with the words that it follows.
 
 import io
-import promptbook { Index }
+import promptbook { Index, Span }
 
 fn cue_sheet(index: Index, book: Str) -> Text {
   require index.book_size == book.size
+
+  // Any number of cues may follow one speech, so each speech is read just once.
+  endings = List.filled_by(index.speech_count(), n => last_words(index.speech(n).text_in(book)))
 
   var sheet = "", scene: Int? = none
   for cue in index.offsets(:cue) {
@@ -16,10 +19,10 @@ fn cue_sheet(index: Index, book: Str) -> Text {
     line = "{index.position(cue).line}".pad_start(5)
     sheet.add("{line}  {index.label(cue).text_in(book)}\n")
 
-    // A cue is never in dialogue, so the quote mark before it closes a speech.
-    if index.previous(:quote, before: cue) is some(closing) and closing >= (scene else 0) {
-      speech = index.speech_at(closing) else panic("a closing mark ends a speech")
-      sheet.add("         after \"{last_words(speech.text_in(book))}\"\n")
+    // A cue is never in dialogue, so the quote marks before it are in pairs.
+    quotes = index.within(:quote, Span { start: 0, end: cue })
+    if quotes.last() is some(closing) and closing >= (scene else 0) {
+      sheet.add("         after \"{endings[quotes.size / 2 - 1]}\"\n")
     }
   }
 

@@ -21,6 +21,11 @@ test "a cue follows the last words of its own scene" {
   ]
 }
 
+test "each cue follows the latest speech that has ended" {
+  expect sheet_of(`*0 "a" *1 *2 "b" "c" *3 "d`).lines().map(line => copy line.trim())
+    == ["1  0", "1  1", `after "a"`, "1  2", `after "a"`, "1  3", `after "c"`]
+}
+
 table Part   | text: Str {
   scene      | "# Act\n"
   speaker    | "@MAUD "
