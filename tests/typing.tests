@@ -59,3 +59,11 @@ test "cutting the whole book and pasting it back allocates nothing" {
   expect not scan_allocates(edit index, "")
   expect not scan_allocates(edit index, book)
 }
+
+test "cutting a book that was written here and pasting it back allocates nothing" {
+  var rng = random.new(1), index = Index.new()
+  book = plays.made_up_book(edit rng, 13_000)
+  for size in 1000..=13_000 by 1000 { _ = index.scan(book[..size]) }
+  expect not scan_allocates(edit index, "")
+  expect not scan_allocates(edit index, book[..13_000])
+}
