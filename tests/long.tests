@@ -71,3 +71,28 @@ test "scanning a long book again allocates nothing" {
   _ = index.scan(book)
   expect sim.bytes_allocated(() => { _ = index.scan(book) }) == 0
 }
+
+type Growth = Int where 0 <= it <= 2 * chunk
+
+// Whatever an editor's undo or paste brings back, the buffers have held it before.
+test "going back to any earlier draft allocates nothing" (
+  stretches: [Stretch; 4],
+  seed: u32,
+  growths: [Growth; 5],
+) {
+  var book = long_book(stretches, seed), sizes: List<Int> = [0], index = Index.new()
+  _ = index.scan("")
+  for growth in growths {
+    size = sizes[sizes.size - 1] + growth
+    book.grow_to(size, ' ')
+    _ = index.scan(book[..size])
+    sizes.push(size)
+  }
+
+  for last in sizes {
+    for size in sizes {
+      _ = index.scan(book[..last])
+      expect sim.bytes_allocated(() => { _ = index.scan(book[..size]) }) == 0
+    }
+  }
+}
