@@ -21,6 +21,6 @@
 - A marker counts anywhere outside dialogue, even in the middle of a word.
 - Only a line feed ends a line. The carriage return of a CR LF is trimmed from a label's text.
 - A backslash at the very end of the book escapes nothing, and isn't an error.
-- A keystroke allocates only if it outgrows a buffer, which then doubles, or if it more than doubles
-  the book.
+- A keystroke allocates only if it outgrows a buffer, which then doubles, or if the book becomes
+  over twice as long as it has ever been. Going back to an earlier draft never allocates.
 - A book needn't be valid UTF-8. `text_in` shows bytes that aren't as U+FFFD.

@@ -115,8 +115,8 @@ The proofs stop at these, which are only tested:
 - The text that `text_in` makes of a span: undoing escapes, trimming, and bytes that aren't UTF-8.
   Nothing checks that the book you give it is the one that was scanned.
 - Memory. A scan allocates when a buffer is outgrown, or to size the buffers for a much longer book.
-  tests/typing.tests checks that this is rare while typing, and that deleting and retyping allocate
-  nothing.
+  tests/typing.tests checks that this is rare while typing, and tests/long.tests that going back to
+  an earlier draft allocates nothing.
 - Speed. test/replay.sh fails if the median scan of half a megabyte takes over 3 ms.
 - The machine code, since the proofs are about the source. test/replay.sh compares the built scanner
   with the plain reader after each of a thousand keystrokes, and test/session.sh checks a checksum

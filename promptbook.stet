@@ -68,7 +68,7 @@ pub fn Index.scan(edit self, book: [u8]) -> Ending {
   claim (result is :complete) == not is_open(book, book.size)
   claim if result is :unfinished_quotation(opened_at) { is_open_since(book, book.size, opened_at) }
 
-  @scanner.scan(book, last_size: @book_size)
+  @scanner.scan(book)
   (@book_size, @book) = (book.size, proof_only(book))
 
   proof markup.quotes_pair_up(book, book.size)

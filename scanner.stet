@@ -15,6 +15,7 @@ pub type Scanner {
   cues: Offsets = Offsets.new(),
   quotes: Offsets = Offsets.new(),
   line_breaks: Offsets = Offsets.new(),
+  longest_scanned: Size = 0,  // This only affects how the buffers are sized.
 }
 
 pub fn Scanner.new() -> Scanner { Scanner {} }
@@ -29,8 +30,8 @@ pub inline fn Scanner.offsets(self, marker: Marker) -> [Int] {
   }
 }
 
-// Replaces the offsets with those of `book`. The size of the last book only affects speed.
-pub fn Scanner.scan(edit self, book: [u8], last_size: Size) {
+// Replaces the offsets with those of `book`.
+pub fn Scanner.scan(edit self, book: [u8]) {
   claim every marker: Marker { @offsets(marker) == offsets_before(book, book.size, marker) }
 
   @scenes.clear()
@@ -40,8 +41,9 @@ pub fn Scanner.scan(edit self, book: [u8], last_size: Size) {
   @line_breaks.clear()
 
   var carry = Carry.new()
-  done = if book.size < shortest_chunked { 0 } else { @add_chunks(edit carry, book, last_size) }
+  done = if book.size < shortest_chunked { 0 } else { @add_chunks(edit carry, book) }
   @add_blocks(edit carry, book, from: done)
+  @longest_scanned = max(@longest_scanned, book.size)
 }
 
 // True if the buffers hold just the markers that come before `end`.
@@ -57,7 +59,7 @@ spec fn Scanner.has_read(self, book: [u8], end: Int) -> Bool {
 const shortest_chunked = 4096
 
 // Indexes all but the last few blocks of the book, and returns where it stopped.
-simd fn Scanner.add_chunks(edit self, edit carry: Carry, book: [u8], last_size: Size) -> Size {
+simd fn Scanner.add_chunks(edit self, edit carry: Carry, book: [u8]) -> Size {
   require book.size >= shortest_chunked
   proved require carry.is_at(book, 0), @has_read(book, 0)
   claim result <= book.size
@@ -85,14 +87,14 @@ simd fn Scanner.add_chunks(edit self, edit carry: Carry, book: [u8], last_size: 
     chunk.cues.flush(edit @cues, start, usual: 2)
     chunk.quotes.flush(edit @quotes, start, count)
     chunk.line_breaks.flush(edit @line_breaks, start, count)
-    if start == 0 and book.size > 2 * last_size { @plan_for(book.size, count * group_size) }
+    if start == 0 and book.size > 2 * @longest_scanned { @plan_for(book.size, count * group_size) }
     start += count * group_size
   }
 
   start
 }
 
-// Sizes the buffers for a book that's much longer than the last one.
+// Sizes the buffers for a book that's much longer than any that they've held.
 fn Scanner.plan_for(edit self, book_size: Size, scanned: Size) {
   require scanned > 0
 
