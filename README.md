@@ -111,6 +111,11 @@ Proved, for every book of any length, and whatever the index held before:
 - A scan always ends, and no call panics unless it's given an offset, a number or a span that's out
   of range. Running out of memory isn't covered.
 
+In all of that, dialogue is whatever lies between one unescaped, straight `"` and the next. The
+proofs can't know what the writer meant. One stray or missing quote mark swaps dialogue and
+directions from there on, and it's the book's last quote mark that's reported. Two cancel out, so
+the cues between them are lost and nothing is reported. Write an inch mark as `6\"`.
+
 The proofs stop at these, which are only tested:
 - The text that `text_in` makes of a span: undoing escapes, trimming, and bytes that aren't UTF-8.
   Nothing checks that the book you give it is the one that was scanned.
@@ -121,7 +126,7 @@ The proofs stop at these, which are only tested:
 - The machine code, since the proofs are about the source. test/replay.sh compares the built scanner
   with the plain reader after each of a thousand keystrokes, and test/session.sh checks a checksum
   of all the answers in the editor's session. Both run with and without AVX-512.
-- The demo.
+- The demo. test/cue_sheet.sh checks its sheet and its time on half a megabyte.
 
 To follow the proof of `scan`, start at scanner.stet. masking.stet says what each mask has to hold,
 and proofs/ has the other lemmas.
