@@ -23,6 +23,17 @@ expect cue_labels("*LX 1\r\n*LX 2\\\n*") == ["LX 1", "LX 2", ""]
 expect cue_labels(`*a *b @A *c "d" *e #S`) == ["a", "b", "c", "e"]
 expect cue_labels(`*LX 5 \@ 50%, 6\" spot`) == [`LX 5 @ 50%, 6" spot`]
 
+test "a path is shown as it was typed" {
+  expect cue_labels(`*SQ 4 C:\sounds\bell.wav`) == [`SQ 4 C:\sounds\bell.wav`]
+  expect cue_labels(`*SQ 5 D:\fx\` + each("\n", "\r\n", "")) == [`SQ 5 D:\fx\`]
+}
+
+test "a backslash is dropped only before a marker, a quote mark or a backslash" {
+  expect cue_labels(`*SQ 6 F\# \@ 6\" \* a\\b\\\c`) == [`SQ 6 F# @ 6" * a\b\\c`]
+  expect speeches(`"yes\no, caf\é"`) == [`yes\no, caf\é`]
+  expect speeches("\"Go\\\non\"") == ["Go\\\non"]
+}
+
 test "bytes that aren't a whole character are shown, and don't panic" {
   expect Span { start: 1, end: 3 }.text_in("éa") == "\u{fffd}a"
   latin1 = concat(["*caf", [u8(0xe9)]])
