@@ -75,6 +75,20 @@ pub spec fn is_line_start(book: [u8], start: Int, of: Int) -> Bool {
     and every at in start..of { not is_byte(book, at, '\n') }
 }
 
+// Returns the bytes of a span that are shown. That's all of them, apart from each backslash that
+// escapes a marker, a quote mark or a backslash in the span.
+pub spec fn shown_bytes(book: [u8], start: Int, end: Int) -> [u8] {
+  require 0 <= start, end <= book.size
+  decreases end - start
+
+  if start >= end { return [] }
+  rest = shown_bytes(book, start + 1, end)
+  is_dropped = start + 1 < end
+    and is_escaped(book, start + 1)
+    and book[start + 1] is '#' | '@' | '*' | '"' | '\\'
+  if is_dropped { rest } else { [book[start]] + rest }
+}
+
 // True if each offset is later than all those before it.
 pub spec fn is_rising(offsets: [Int]) -> Bool {
   every later in 0..offsets.size {
@@ -99,4 +113,16 @@ pub proof fn only_dialogue_is_hidden(book: [u8], at: Int) {
   prove every k in 0..at + 1 {
     is_open(book, k) == (book[..k].count(byte => byte == '"') % 2 == 1)
   }
+}
+
+// What has to come of the rule for showing text: with no marker, quote mark or doubled backslash in
+// it, as in a file's path, a span is shown just as it was typed.
+pub proof fn paths_are_shown_whole(book: [u8], start: Int, end: Int) {
+  require 0 <= start <= end <= book.size
+  require every at in start..end { book[at] is not '#' | '@' | '*' | '"' }
+  require every at in start + 1..end { book[at - 1] != '\\' or book[at] != '\\' }
+  decreases end - start
+  claim shown_bytes(book, start, end) == book[start..end]
+
+  if start < end { paths_are_shown_whole(book, start + 1, end) }
 }

@@ -215,6 +215,7 @@ pub fn Index.label(self, offset: Int) -> Span {
 // `book` should be what was scanned. Bytes that aren't UTF-8 are shown as U+FFFD.
 pub fn Span.text_in(self, book: [u8]) -> Text {
   require 0 <= @start <= @end <= book.size
+  claim result == markup.shown_bytes(book, @start, @end).utf8_lossy().trim()
 
   var text = "", is_escaped = false
   for char in book[@start..@end].utf8_lossy().chars {

@@ -1,5 +1,5 @@
 import promptbook { Marker, Span }
-import ./books { Piece, book_of, index_of }
+import ./books { Piece, Symbol, book_of, index_of }
 import ./plain
 
 fn speeches(book: Str) -> List<Text> {
@@ -67,4 +67,38 @@ test "a label runs up to the next marker, and no further" (pieces: List<Piece>) 
 test "any words can be written as a speech and read back" (words: Text) {
   escaped = words.replace(`\`, `\\`).replace(`"`, `\"`)
   expect speeches("\"{escaped}\"") == [words.trim()]
+}
+
+// Cuts the book into pieces from its very start, so it doesn't have to look back from the span.
+fn plainly_shown(book: [u8], span: Span) -> Text {
+  var shown = List<u8>(), at = 0
+  while at < span.end {
+    size = if [`\#`, `\@`, `\*`, `\"`, `\\`].any(pair => book[at..].starts_with(pair)) {
+      2
+    } else {
+      1
+    }
+
+    last = min(at + size, span.end) - 1
+    if last >= span.start { shown.push(book[last]) }
+    at += size
+  }
+
+  shown.utf8_lossy().trim()
+}
+
+test "any span loses just the backslashes of its own escapes" (symbols: [Symbol; 12], run: u8) {
+  book = concat([`\`.repeat(run), symbols.map(symbol => symbol.text).join("")])
+  for start in Int(run)..=book.size {
+    for end in start..=book.size {
+      span = Span { start, end }
+      expect span.text_in(book) == plainly_shown(book, span)
+    }
+  }
+}
+
+test "a span may cut an escape in two" {
+  expect Span { start: 1, end: 3 }.text_in(`\\*`) == `\*`
+  expect Span { start: 2, end: 4 }.text_in(`\\\*`) == "*"
+  expect Span { start: 0, end: 2 }.text_in(`F\#`) == `F\`
 }
