@@ -55,9 +55,11 @@ Offsets count bytes. A marker is `:scene`, `:speaker`, `:cue`, `:quote` or `:lin
 | `label(offset)` | The span of the label after a marker |
 | `position(offset)` | The line and the column in bytes, both from 1 |
 
-Each query takes a few binary searches at most. `span.text_in(book)` gives a span's text with its
-escapes undone. The last three calls panic on an offset outside the book, as `speech` does on a
-number that it doesn't have.
+Each query takes a few binary searches at most. The last three calls panic on an offset outside the
+book, as `speech` does on a number that it doesn't have.
+
+`span.text_in(book)` gives a span's text, trimmed. It drops a backslash only where that escapes a
+`#`, `@`, `*`, `"` or `\` in the span, so `C:\sounds\bell.wav` is shown as it was typed.
 
 The demo prints a book's cue sheet:
 
@@ -108,6 +110,8 @@ Proved, for every book of any length, and whatever the index held before:
   and `speech_at` gives those of the one that the cursor is in, or none if it's in none.
 - `label` runs to the next marker or the book's end, and never crosses a line break or the edge of a
   speech.
+- `text_in` gives all of a span's bytes but the backslashes that escape a marker, a quote mark or a
+  backslash in it, as std's `utf8_lossy` decodes them and its `trim` trims them.
 - A scan always ends, and no call panics unless it's given an offset, a number or a span that's out
   of range. Running out of memory isn't covered.
 
@@ -117,8 +121,7 @@ directions from there on, and it's the book's last quote mark that's reported. T
 the cues between them are lost and nothing is reported. Write an inch mark as `6\"`.
 
 The proofs stop at these, which are only tested:
-- The text that `text_in` makes of a span: undoing escapes, trimming, and bytes that aren't UTF-8.
-  Nothing checks that the book you give it is the one that was scanned.
+- What that decoding and trimming do to a span's text.
 - Memory. A scan allocates when a buffer is outgrown, or to size the buffers for a much longer book.
   tests/typing.tests checks that this is rare while typing, and tests/long.tests that going back to
   an earlier draft allocates nothing.

@@ -13,6 +13,7 @@ must not panic
 
 part proofs/promptbook
 
+import ./escapes
 import ./markup {
   is_marker, is_open, is_open_since, is_rising, is_speech, offsets_before, speeches_before,
 }
@@ -211,19 +212,14 @@ pub fn Index.label(self, offset: Int) -> Span {
   Span { start: offset + 1, end }
 }
 
-// Returns a label or a speech as it should be shown, with its escapes undone and its ends trimmed.
+// Returns a label or a speech as it should be shown, with its ends trimmed. A backslash is dropped
+// only where it escapes a marker, a quote mark or a backslash in the span.
 // `book` should be what was scanned. Bytes that aren't UTF-8 are shown as U+FFFD.
 pub fn Span.text_in(self, book: [u8]) -> Text {
   require 0 <= @start <= @end <= book.size
   claim result == markup.shown_bytes(book, @start, @end).utf8_lossy().trim()
 
-  var text = "", is_escaped = false
-  for char in book[@start..@end].utf8_lossy().chars {
-    is_escaped = char == '\\' and not is_escaped
-    if not is_escaped { text.push_char(char) }
-  }
-
-  text.trim()
+  escapes.undone(book, @start, @end).utf8_lossy().trim()
 }
 
 fn count_before(sorted: [Int], offset: Int) -> Size {

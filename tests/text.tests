@@ -19,7 +19,7 @@ expect speeches("\"Two\nlines\" \"and unfini") == ["Two\nlines", "and unfini"]
 expect speeches(`"`) == [""]
 
 expect cue_labels("*LX 1 dawn\nThey enter.") == ["LX 1 dawn"]
-expect cue_labels("*LX 1\r\n*LX 2\\\n*") == ["LX 1", "LX 2", ""]
+expect cue_labels("*LX 1\r\n*LX 2\\\n*") == ["LX 1", `LX 2\`, ""]
 expect cue_labels(`*a *b @A *c "d" *e #S`) == ["a", "b", "c", "e"]
 expect cue_labels(`*LX 5 \@ 50%, 6\" spot`) == [`LX 5 @ 50%, 6" spot`]
 
