@@ -18,6 +18,7 @@ import ./markup {
   is_marker, is_open, is_open_since, is_rising, is_speech, offsets_before, speeches_before,
 }
 import ./scanner { Scanner }
+import ./suspects
 
 pub type Marker = markup.Marker
 
@@ -30,6 +31,10 @@ pub data Span { start: Int, end: Int }
 
 // Both count from 1, and a column counts bytes.
 pub data Position { line: Int, column: Int }
+
+// A quotation in which a line begins with a marker, as happens when a quote mark is stray or
+// missing. These are the offsets of its opening mark and of its first such marker.
+pub data Suspect { opened_at: Int, marker_at: Int }
 
 // Where each marker of a book is. Keep one for as long as the book is open, so that its buffers are
 // reused.
@@ -186,6 +191,21 @@ pub fn Index.speech_at(self, cursor: Int) -> Span? {
   proof markup.quotes_pair_up(@book, cursor)
   passed = count_before(@offsets(:quote), cursor)
   if passed % 2 == 1 { @speech(passed / 2) } else { none }
+}
+
+// Returns the first suspect quotation that opens at or after `from`. `book` should be what was
+// scanned.
+pub fn Index.next_suspect(self, book: [u8], from: Int) -> Suspect? {
+  require book.size == @book_size
+
+  for number in count_before(@offsets(:quote), from).ceil_div(2)..@speech_count() {
+    words = @speech(number)
+    if suspects.first_hidden_marker(book, words.start, words.end) is some(marker_at) {
+      return Suspect { opened_at: words.start - 1, marker_at }
+    }
+  }
+
+  none
 }
 
 // Returns what's written after the scene, speaker or cue marker at `offset`, up to the next marker

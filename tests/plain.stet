@@ -1,7 +1,7 @@
 // The byte-at-a-time reader that the scanner has to agree with. It's written from the markup's
 // rules, and has to stay apart from the scanner, so that one slip can't change both.
 
-import promptbook { Ending, Index }
+import promptbook { Ending, Index, Suspect }
 import ../markup { is_open, is_open_since, offsets_before }
 
 pub data Reading {
@@ -59,4 +59,21 @@ pub fn as_reading(index: Index, ending: Ending) -> Reading {
     line_breaks: copy index.offsets(:line_break),
     opened_at: if ending is :unfinished_quotation(at) { at } else { none },
   }
+}
+
+// Looks ahead from each line feed in dialogue, where the package carries a flag through a speech.
+pub fn suspects(book: [u8]) -> List<Suspect> {
+  var found = List<Suspect>()
+  for quotes in read_book(book).quotes.chunks(2) {
+    for at in quotes[0]..(quotes.get(1) else book.size) {
+      if book[at] != '\n' { continue }
+      indent = book[at + 1..].find_where(byte => byte != ' ' and byte != '\t') else break
+      if book[at + 1 + indent] is '#' | '@' | '*' {
+        found.push(Suspect { opened_at: quotes[0], marker_at: at + 1 + indent })
+        break
+      }
+    }
+  }
+
+  found
 }
