@@ -43,8 +43,18 @@ fn main() -> u8 {
   ending = index.scan(book)
   io.write_stdout(cue_sheet(index, book))
 
+  // Those after the first usually come from the same slip.
+  suspect = index.next_suspect(book, from: 0)
+  if suspect is some(first) {
+    at = index.position(first.opened_at)
+    hidden = index.position(first.marker_at)
+    Log.line(
+      "the quotation at line {at.line}, column {at.column} hides a marker on line {hidden.line}"
+    )
+  }
+
   match ending {
-    :complete => 0
+    :complete => if suspect is none { 0 } else { 1 }
     :unfinished_quotation(opened_at) => {
       at = index.position(opened_at)
       io.report(1, "the quotation at line {at.line}, column {at.column} is never closed")

@@ -1,4 +1,5 @@
 import sim
+import server/scenarios { CommandResult, run_command, write_file }
 
 fn sheet_of(book: Str) -> Text {
   var index = Index.new()
@@ -24,6 +25,45 @@ test "a cue follows the last words of its own scene" {
 test "each cue follows the latest speech that has ended" {
   expect sheet_of(`*0 "a" *1 *2 "b" "c" *3 "d`).lines().map(line => copy line.trim())
     == ["1  0", "1  1", `after "a"`, "1  2", `after "a"`, "1  3", `after "c"`]
+}
+
+const lighthouse: [u8] = embed "lighthouse.book"
+
+fn run_on(book: [u8]) -> CommandResult {
+  write_file("play.book", book)
+  run_command("play.book")
+}
+
+test "a suspect quotation is reported, and the sheet is still printed" with scenarios {
+  scenarios.run(main, autostart: false, () => {
+    expect run_on("*LX 1 6\" spot\n*SQ 2 bell\n*LX 3 8\" spot\n") == CommandResult {
+      exit_code: 1,
+      stdout: "    1  LX 1 6\n",
+      stderr: "the quotation at line 1, column 8 hides a marker on line 2\n",
+    }
+  })
+}
+
+test "only the first suspect is reported, and then an unfinished quotation" with scenarios {
+  scenarios.run(main, autostart: false, () => {
+    expect run_on("@MAUD \"Late again.\n*LX 1 dusk\n@TOBIAS \"Yes.\"\n@MAUD \"Go.\"\n")
+      == CommandResult {
+        exit_code: 1,
+        stderr: "the quotation at line 1, column 7 hides a marker on line 2\n"
+          + "the quotation at line 4, column 11 is never closed\n",
+      }
+  })
+}
+
+test "a book with no suspect fails only if a quotation is unfinished" with scenarios {
+  scenarios.run(main, autostart: false, () => {
+    finished = run_on(lighthouse)
+    expect finished.exit_code == 0 and finished.stderr == ""
+    expect run_on(`"Go`) == CommandResult {
+      exit_code: 1,
+      stderr: "the quotation at line 1, column 1 is never closed\n",
+    }
+  })
 }
 
 table Part   | text: Str {
