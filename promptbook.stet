@@ -40,6 +40,7 @@ pub data Suspect { opened_at: Int, marker_at: Int }
 // reused.
 pub type Index {
   scanner: Scanner,
+  last_suspect: Size = 0,  // The number of its speech. This only affects speed, so it may be stale.
   pub readonly book_size: Size,
   // The book that was last scanned. It isn't stored, and only claims can read it.
   pub readonly book: ProofOnly<List<u8>>,
@@ -194,18 +195,29 @@ pub fn Index.speech_at(self, cursor: Int) -> Span? {
 }
 
 // Returns the first suspect quotation that opens at or after `from`. `book` should be what was
-// scanned.
-pub fn Index.next_suspect(self, book: [u8], from: Int) -> Suspect? {
+// scanned. It only edits the index to keep its place, which changes no answer.
+pub fn Index.next_suspect(edit self, book: [u8], from: Int) -> Suspect? {
   require book.size == @book_size
 
-  for number in count_before(@offsets(:quote), from).ceil_div(2)..@speech_count() {
+  for number in @first_speech_from(from)..@speech_count() {
     words = @speech(number)
     if suspects.first_hidden_marker(book, words.start, words.end) is some(marker_at) {
+      @last_suspect = number
       return Suspect { opened_at: words.start - 1, marker_at }
     }
   }
 
   none
+}
+
+// Returns the number of the first quotation that opens at or after `from`. Half a megabyte can hold
+// 131,072 suspects, and a binary search for each would take 9 ms, so this first tries the quotation
+// after the last suspect.
+inline fn Index.first_speech_from(self, from: Int) -> Size {
+  quotes = @offsets(:quote)
+  last = 2 * @last_suspect
+  if last + 2 < quotes.size and quotes[last] < from <= quotes[last + 2] { return @last_suspect + 1 }
+  count_before(quotes, from).ceil_div(2)
 }
 
 // Returns what's written after the scene, speaker or cue marker at `offset`, up to the next marker

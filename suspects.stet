@@ -1,17 +1,26 @@
 // Looks in a quotation for a line that was probably meant as a scene, a speaker or a cue.
 
 const markers = ascii_set("#@*")
-const blanks = ascii_set(" \t")
+
+// These are tables because a set's `has` branches on whether the byte is ASCII.
+const is_marker: List<Bool> = List.filled_by(256, byte => markers.has(u8(byte)))
+const is_blank: List<Bool> = List.filled_by(256, byte => u8(byte) is ' ' | '\t')
+
+// Below this size, a vector search of a speech takes longer than it saves.
+const shortest_searched = 16
 
 // Returns the first marker from `start` to `end` that has only blanks between it and a line feed.
 pub inline fn first_hidden_marker(book: [u8], start: Int, end: Int) -> Int? {
   require 0 <= start <= end <= book.size
 
+  // Most speeches have no marker at all.
+  if end - start >= shortest_searched and book[start..end].find_in(markers) is none { return none }
+
   // This uses & and |, and not `and` and `or`, so that it only branches when it has found one.
   var is_indent = false
   for at in start..end {
-    if is_indent & markers.has(book[at]) { return at }
-    is_indent = (book[at] == '\n') | (is_indent & blanks.has(book[at]))
+    if is_indent & is_marker[book[at]] { return at }
+    is_indent = (book[at] == '\n') | (is_indent & is_blank[book[at]])
   }
 
   none
