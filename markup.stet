@@ -75,6 +75,22 @@ pub spec fn is_line_start(book: [u8], start: Int, of: Int) -> Bool {
     and every at in start..of { not is_byte(book, at, '\n') }
 }
 
+// True if there's a line feed before `at`, with nothing but spaces and tabs between.
+pub spec fn follows_indent(book: [u8], at: Int) -> Bool {
+  if at <= 0 or at > book.size { return false }
+  book[at - 1] == '\n' or (book[at - 1] is ' ' | '\t' and follows_indent(book, at - 1))
+}
+
+// True if a line other than the first begins with the #, @ or * at `at`, in dialogue or not.
+pub spec fn leads_line(book: [u8], at: Int) -> Bool {
+  0 <= at < book.size and book[at] is '#' | '@' | '*' and follows_indent(book, at)
+}
+
+// True if the marker at `at` makes a suspect of the quotation that opens at `opening`.
+pub spec fn hides_marker(book: [u8], opening: Int, at: Int) -> Bool {
+  is_open_since(book, at, opening) and leads_line(book, at)
+}
+
 // Returns the bytes of a span that are shown. That's all of them, apart from each backslash that
 // escapes a marker, a quote mark or a backslash in the span.
 pub spec fn shown_bytes(book: [u8], start: Int, end: Int) -> [u8] {

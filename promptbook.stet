@@ -15,7 +15,8 @@ part proofs/promptbook
 
 import ./escapes
 import ./markup {
-  is_marker, is_open, is_open_since, is_rising, is_speech, offsets_before, speeches_before,
+  hides_marker, leads_line, is_marker, is_open, is_open_since, is_rising, is_speech, offsets_before,
+  speeches_before,
 }
 import ./scanner { Scanner }
 import ./suspects
@@ -198,15 +199,45 @@ pub fn Index.speech_at(self, cursor: Int) -> Span? {
 // scanned. It only edits the index to keep its place, which changes no answer.
 pub fn Index.next_suspect(edit self, book: [u8], from: Int) -> Suspect? {
   require book.size == @book_size
+  claim terminates
+  claim @book == old @book, @book_size == old @book_size
+  claim every marker: Marker { @offsets(marker) == (old self).offsets(marker) }
 
-  for number in @first_speech_from(from)..@speech_count() {
+  // What's found is a suspect, and no earlier one is skipped, nor an earlier marker in this one.
+  claim if book == @book and result is some(found) {
+    found.opened_at >= from and hides_marker(book, found.opened_at, found.marker_at)
+  }
+
+  claim every opening in from..book.size {
+    every at in opening..book.size {
+      if book == @book and hides_marker(book, opening, at) {
+        result is some(found) and (found.opened_at, found.marker_at) <= (opening, at)
+      }
+    }
+  }
+
+  // If a book has no suspect, every line that begins with a marker is in the index.
+  claim if book == @book and from <= 0 and result is none {
+    every at in 0..book.size {
+      if leads_line(book, at) {
+        is_marker(book, at, :scene) or is_marker(book, at, :speaker) or is_marker(book, at, :cue)
+      }
+    }
+  }
+
+  first = @first_speech_from(from)
+  for number in first..@speech_count() {
+    invariant if book == @book { are_clear(book, first, number) }
+
     words = @speech(number)
     if suspects.first_hidden_marker(book, words.start, words.end) is some(marker_at) {
+      proof if book == @book { first_is_found(book, from, first, number, marker_at) }
       @last_suspect = number
       return Suspect { opened_at: words.start - 1, marker_at }
     }
   }
 
+  proof if book == @book { none_is_left(book, from, first) }
   none
 }
 
@@ -214,6 +245,8 @@ pub fn Index.next_suspect(edit self, book: [u8], from: Int) -> Suspect? {
 // 131,072 suspects, and a binary search for each would take 9 ms, so this first tries the quotation
 // after the last suspect.
 inline fn Index.first_speech_from(self, from: Int) -> Size {
+  claim result == (count_before(@offsets(:quote), from) + 1) / 2
+
   quotes = @offsets(:quote)
   last = 2 * @last_suspect
   if last + 2 < quotes.size and quotes[last] < from <= quotes[last + 2] { return @last_suspect + 1 }

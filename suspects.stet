@@ -1,5 +1,7 @@
 // Looks in a quotation for a line that was probably meant as a scene, a speaker or a cue.
 
+import ./markup { follows_indent, leads_line }
+
 const markers = ascii_set("#@*")
 
 // These are tables because a set's `has` branches on whether the byte is ASCII.
@@ -12,6 +14,10 @@ const shortest_searched = 16
 // Returns the first marker from `start` to `end` that has only blanks between it and a line feed.
 pub inline fn first_hidden_marker(book: [u8], start: Int, end: Int) -> Int? {
   require 0 <= start <= end <= book.size
+  claim if result is some(found) { start <= found < end and leads_line(book, found) }
+  claim if not follows_indent(book, start) {
+    every at in start..(result else end) { not leads_line(book, at) }
+  }
 
   // Most speeches have no marker at all.
   if end - start >= shortest_searched and book[start..end].find_in(markers) is none { return none }
@@ -19,6 +25,12 @@ pub inline fn first_hidden_marker(book: [u8], start: Int, end: Int) -> Int? {
   // This uses & and |, and not `and` and `or`, so that it only branches when it has found one.
   var is_indent = false
   for at in start..end {
+    invariant if is_indent { follows_indent(book, at) }
+    invariant if not follows_indent(book, start) {
+      is_indent == follows_indent(book, at)
+        and every passed in start..at { not leads_line(book, passed) }
+    }
+
     if is_indent & is_marker[book[at]] { return at }
     is_indent = (book[at] == '\n') | (is_indent & is_blank[book[at]])
   }
