@@ -40,7 +40,6 @@ proof fn is_numbered(book: [u8], opening: Int, at: Int) {
 
   markup.quotes_pair_up(book, opening)
   markup.offsets_split(book, opening + 1, book.size, :quote)
-  markup.offsets_are_markers(book, book.size, :quote)
 }
 
 proof fn first_is_found(book: [u8], from: Int, first: Int, number: Int, found: Int) {
