@@ -16,6 +16,20 @@ on every keystroke.
 
 Anything else is a stage direction, and isn't indexed.
 
+A stray or missing quote mark swaps dialogue and directions from there on. After one slip, it's the
+book's last quote mark that's unfinished. Two cancel out, and hide the cues between them. To find
+such a slip, look at the first **suspect** quotation. That's one, finished or not, that holds a line
+feed followed by any spaces and tabs, or none, and then by `#`, `@` or `*`. If a spoken line really
+does begin that way, put a backslash before the marker.
+
+The limits:
+- Slips that hide only markers in the middle of a line aren't noticed, as in
+  `*LX 1 6" spot *LX 2 8" spot`. Write an inch mark as `6\"`.
+- Only the straight `"` makes dialogue, so pasted curly quotes have to be replaced.
+- A marker counts anywhere outside dialogue, so write `F\# minor` and `\@ 50%`.
+- The index keeps no copy of the book, so scan after each edit, before asking for any text or
+  suspect. Otherwise the answer may be wrong, or the call may panic.
+
 ## Using it
 Add the package with `stet add PATH_TO_THIS_FOLDER theatre/promptbook`. That proves on your machine
 that it can't panic, which takes about half a minute the first time.
@@ -24,11 +38,22 @@ that it can't panic, which takes about half a minute the first time.
 import theatre/promptbook { Index }
 
 fn main() {
-  book = "*LX 1 dusk\n@MAUD \"A *ship*?\" *SQ 2 foghorn\n@TOBIAS \"Where"
+  book = "*LX 1 dusk\n@MAUD \"A *ship*?\" *SQ 2 foghorn\n"
+    + "@TOBIAS \"Where?\n*LX 3 lamp\n@MAUD \"There.\""
 
   // Keep one index, and scan again after each keystroke. That reuses its buffers.
   var index = Index.new()
-  if index.scan(book) is :unfinished_quotation(opened_at) {
+  ending = index.scan(book)
+
+  var from = 0
+  while index.next_suspect(book, from) is some(suspect) {
+    opened = index.position(suspect.opened_at)
+    hidden = index.position(suspect.marker_at)
+    Console.print("the quotation on line {opened.line} hides a marker on line {hidden.line}")
+    from = suspect.opened_at + 1
+  }
+
+  if ending is :unfinished_quotation(opened_at) {
     Console.print("unfinished quotation on line {index.position(opened_at).line}")
   }
 
@@ -36,7 +61,8 @@ fn main() {
 }
 ```
 ```text
-unfinished quotation on line 3
+the quotation on line 3 hides a marker on line 4
+unfinished quotation on line 5
 LX 1 dusk
 SQ 2 foghorn
 ```
@@ -50,13 +76,16 @@ Offsets count bytes. A marker is `:scene`, `:speaker`, `:cue`, `:quote` or `:lin
 | `next(marker, from)` | The first one at or after `from`, or none |
 | `previous(marker, before)` | The last one before `before`, or none. With `:speaker`, that's who was last named. |
 | `within(marker, span)` | Those in a span, such as what's on screen |
+| `next_suspect(book, from)` | The first suspect quotation that opens at or after `from`, or none. It has `opened_at`, and `marker_at` for the first marker that begins a line in it. |
 | `speech_count()`, `speech(number)` | How many quotations there are, and the span of one's words |
 | `speech_at(cursor)` | The span of the words that the cursor is in, or none |
 | `label(offset)` | The span of the label after a marker |
 | `position(offset)` | The line and the column in bytes, both from 1 |
 
-Each query takes a few binary searches at most. The last three calls panic on an offset outside the
-book, as `speech` does on a number that it doesn't have.
+`next_suspect` reads the dialogue as far as the next suspect. It needs an index that it can edit,
+since it keeps its place there to make stepping quick. Each other query takes a few binary searches
+at most. The last three calls panic on an offset outside the book, as `speech` does on a number that
+it doesn't have, and `next_suspect` on a book of another size than was scanned.
 
 `span.text_in(book)` gives a span's text, trimmed. It drops a backslash only where that escapes a
 `#`, `@`, `*`, `"` or `\` in the span, so `C:\sounds\bell.wav` is shown as it was typed.
@@ -88,6 +117,9 @@ These are for 512 KiB, on a 2.6 GHz Intel Xeon:
 | A keystroke in the session: the edit, the scan and a screenful of queries | 0.047 ms | 0.11 ms |
 | Scanning a book of nothing but random markers | 0.63 ms | 0.63 ms |
 
+Stepping through all the suspects adds 0.1 to 0.4 ms for a play, and about 2 ms for the slowest book
+that's been tried, which has over 100,000 of them.
+
 Reading a play of that size a byte at a time takes 1.1 ms. Each marker costs 8 bytes, so the
 session's index is about 270 KB, and a scan uses 11 KB of stack. The buffers reserve up to about
 twice what's needed, or half the book's size each if it starts with a crowd of markers. They only
@@ -108,28 +140,32 @@ Proved, for every book of any length, and whatever the index held before:
 - `position` gives the line and column that counting line feeds would.
 - `speech_count` counts the quotations, `speech` gives all the words of the one with that number,
   and `speech_at` gives those of the one that the cursor is in, or none if it's in none.
+- Given the book that was scanned, `next_suspect` returns the first suspect at or after the offset,
+  with its first marker that begins a line, or none if there's none. It changes no other answer. If
+  a book has no suspect, every marker that begins a line after a line feed is in the index.
 - `label` runs to the next marker or the book's end, and never crosses a line break or the edge of a
   speech.
 - `text_in` gives all of a span's bytes but the backslashes that escape a marker, a quote mark or a
   backslash in it, as std's `utf8_lossy` decodes them and its `trim` trims them.
-- A scan always ends, and no call panics unless it's given an offset, a number or a span that's out
-  of range. Running out of memory isn't covered.
+- A scan always ends, and so does `next_suspect`. No call panics unless it's given an offset, a
+  number or a span that's out of range, or a book of the wrong size. Running out of memory isn't
+  covered.
 
 In all of that, dialogue is whatever lies between one unescaped, straight `"` and the next. The
-proofs can't know what the writer meant. One stray or missing quote mark swaps dialogue and
-directions from there on, and it's the book's last quote mark that's reported. Two cancel out, so
-the cues between them are lost and nothing is reported. Write an inch mark as `6\"`.
+proofs can't know what the writer meant.
 
 The proofs stop at these, which are only tested:
 - What that decoding and trimming do to a span's text.
 - Memory. A scan allocates when a buffer is outgrown, or to size the buffers for a much longer book.
   tests/typing.tests checks that this is rare while typing, and tests/long.tests that going back to
   an earlier draft allocates nothing.
-- Speed. test/replay.sh fails if the median scan of half a megabyte takes over 3 ms.
-- The machine code, since the proofs are about the source. test/replay.sh compares the built scanner
-  with the plain reader after each of a thousand keystrokes, and test/session.sh checks a checksum
-  of all the answers in the editor's session. Both run with and without AVX-512.
-- The demo. test/cue_sheet.sh checks its sheet and its time on half a megabyte.
+- Speed. test/replay.sh fails if the median scan of half a megabyte takes over 3 ms, or if the
+  fastest takes over 5 ms along with stepping through its suspects, for any of nine kinds of book.
+- The machine code, since the proofs are about the source. test/replay.sh compares the index and its
+  suspects with the plain reader's after each of a thousand keystrokes, and test/session.sh checks a
+  checksum of all the answers in the editor's session. Both run with and without AVX-512.
+- The demo. demo/main.tests checks its reports and exit codes, and test/cue_sheet.sh its sheet and
+  its time on half a megabyte.
 
 To follow the proof of `scan`, start at scanner.stet. masking.stet says what each mask has to hold,
 and proofs/ has the other lemmas.
