@@ -9,15 +9,20 @@ None.
 2. Nothing inside dialogue is ever taken for a cue, a speaker or a scene.
 3. If I leave a quotation unfinished, I'm told so, and where it opened.
 4. The index is of the book as it is now. Nothing is left over from an earlier keystroke.
-5. Asking for the next cue never skips one.
+5. Asking for the next cue, going to a cue by its name or stepping through a department never skips
+   one, and never lands in dialogue or on an earlier draft's cue.
 6. Typing never waits: scanning half a megabyte, in buffers that are reused, and then stepping
    through all of its suspect quotations takes a few milliseconds at most, whatever the book holds.
-7. No book can crash my editor, whatever bytes are in it.
+   Scanning it and then listing its numbering problems, or stepping through one department, takes a
+   few milliseconds for a play with 5,000 cues, and under 100 ms whatever the book holds.
+7. No book, and nothing that I type as a name, can crash my editor, whatever bytes are in it.
 8. I'm told of every suspect quotation, once and in order, and of no other, wherever in the book it
    falls. A quotation, finished or not, is suspect if it holds a line feed that's followed by any
    spaces and tabs, or none, and then by `#`, `@` or `*`.
 9. The text that I'm shown loses no backslash but those that escape a marker, a quote mark or a
    backslash in the same span.
+10. I'm told of every numbering problem, once and in book order, and of no other. If there's none,
+    each department's numbers rise through the book. Numbers compare exactly, however long.
 
 ## Other rules
 - Only a line feed ends a line. The carriage return of a CR LF is trimmed from a label's text.
@@ -28,5 +33,8 @@ None.
   over twice as long as it has ever been. Going back to an earlier draft never allocates.
 - A book needn't be valid UTF-8. `text_in` shows bytes that aren't as U+FFFD. The demo refuses
   such a file.
+- A name is read before any escape is undone, so a backslash ends it: `*LX \5` has no number.
+- A name that I type may have a description, which is ignored, so `LX 4 dawn` finds `*LX 4 dusk`.
+  A department that I type has to be just its letters, so ` LX` has no cue.
 - The demo shows a speech's last five words, which it splits at ASCII white space. So a speech with
   none, as in Japanese, is shown whole under each of its cues.
