@@ -18,6 +18,7 @@ import ./markup {
   hides_marker, leads_line, is_marker, is_open, is_open_since, is_rising, is_speech, offsets_before,
   speeches_before,
 }
+import ./names { read_name }
 import ./scanner { Scanner }
 import ./suspects
 
@@ -36,6 +37,9 @@ pub data Position { line: Int, column: Int }
 // A quotation in which a line begins with a marker, as happens when a quote mark is stray or
 // missing. These are the offsets of its opening mark and of its first such marker.
 pub data Suspect { opened_at: Int, marker_at: Int }
+
+// The parts of a cue's label. Its department is in capitals, and its number is as it was typed.
+pub data Cue { department: Text?, number: Text?, description: Span }
 
 // Where each marker of a book is. Keep one for as long as the book is open, so that its buffers are
 // reused.
@@ -275,6 +279,24 @@ pub fn Index.label(self, offset: Int) -> Span {
   }
 
   Span { start: offset + 1, end }
+}
+
+// Returns the parts of the cue whose marker is at `offset`, or none if no cue's is. Here and in the
+// other calls about cues, `book` should be what was scanned.
+pub fn Index.cue_at(self, book: [u8], offset: Int) -> Cue? {
+  require book.size == @book_size
+
+  if @next(:cue, from: offset) != offset { return none }
+  name = read_name(book, offset + 1)
+  Cue {
+    department: if name.department.is_empty() {
+      none
+    } else {
+      name.department.upper_ascii().utf8_lossy()
+    },
+    number: if name.number.is_empty() { none } else { name.number.utf8_lossy() },
+    description: Span { start: name.end, end: @label(offset).end },
+  }
 }
 
 // Returns a label or a speech as it should be shown, with its ends trimmed. A backslash is dropped

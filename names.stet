@@ -1,0 +1,37 @@
+// Reads the department and the number that a cue's label begins with.
+//
+// A name is only ever blanks, letters, digits and a point, and none of those ends a label. So it's
+// read straight from the book, with no search for where the label ends.
+
+const blanks = ascii_set(" \t")
+const letters = ascii_set_where(byte => byte.is_letter())
+const digits = ascii_set("0123456789")
+
+// The parts are as they were typed, and one that's missing is empty.
+pub data Name {
+  department: [u8],
+  number: [u8],
+  end: Int,  // where the description starts
+}
+
+// Reads the name in the label that begins at `start`.
+pub fn read_name(text: [u8], start: Int) -> Name {
+  require 0 <= start <= text.size
+
+  department_start = text.skip(start, blanks)
+  department_end = text.skip(department_start, letters)
+  department = text[department_start..department_end]
+
+  number_start = text.skip(department_end, blanks)
+  whole_end = text.skip(number_start, digits)
+  if department.is_empty() or whole_end == number_start {
+    return Name { department, number: [], end: number_start }
+  }
+
+  has_point =
+    whole_end + 1 < text.size and text[whole_end] == '.' and text[whole_end + 1].is_digit()
+  fraction_start = if has_point { whole_end + 1 } else { whole_end }
+  fraction_end = text.skip(fraction_start, digits)
+  end = text.skip(fraction_end, letters)
+  Name { department, number: text[number_start..end], end }
+}

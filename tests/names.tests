@@ -1,0 +1,38 @@
+import ./books { index_of }
+
+// Returns the department, number and shown description of a book's first cue.
+fn parts_of(book: [u8]) -> (Text?, Text?, Text) {
+  cue = index_of(book).cue_at(book, 0) else panic("the book should begin with a cue")
+  (cue.department, cue.number, cue.description.text_in(book))
+}
+
+test parts_of {
+  "*LX 12 dusk"           => ("LX", "12", "dusk")
+  "* \tlx02.50b slow\r\n" => ("LX", "02.50b", "slow")
+  `*SQ 4 C:\fx\bell.wav`  => ("SQ", "4", `C:\fx\bell.wav`)
+  "*LX 4. Slow"           => ("LX", "4", ". Slow")
+  "*LX Q5"                => ("LX", none, "Q5")
+  "*12 out"               => (none, none, "12 out")
+  "*LX\n5"                => ("LX", none, "")
+  "*"                     => (none, none, "")
+  "*LUMIÈRE 3"            => ("LUMI", none, "ÈRE 3")
+  "*LX 4."                => ("LX", "4", ".")
+  "*LX .5"                => ("LX", none, ".5")
+  "*LX 2.5.1"             => ("LX", "2.5", ".1")
+  "*LX 4A5"               => ("LX", "4A", "5")
+  "*LX\r5"                => ("LX", none, "5")
+  `*LX \5`                => ("LX", none, `\5`)
+  `*LX 4\*5`              => ("LX", "4", "*5")
+  `*LX 6" spot`           => ("LX", "6", "")
+  "*LX*5"                 => ("LX", none, "")
+}
+
+const mixed = "*LX 1\n*SQ 1\n@A \"*LX 2\" *lx dim\n*LXQ 2\n*LX 2.5\n"
+
+test "only a cue's own offset has parts" {
+  index = index_of(mixed)
+  expect range_of(-5, 1001).filter(at => index.cue_at(mixed, at) is not none) == [0, 6, 23, 31, 38]
+  expect index.cue_at(mixed, each(Int.min_value(), Int.max_value())) is none
+}
+
+fn range_of(start: Int, end: Int) -> List<Int> { List.filled_by(end - start, n => start + n) }
