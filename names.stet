@@ -35,3 +35,16 @@ pub fn read_name(text: [u8], start: Int) -> Name {
   end = text.skip(fraction_end, letters)
   Name { department, number: text[number_start..end], end }
 }
+
+pub fn Name.department_text(self) -> Text? {
+  if @department.is_empty() { none } else { @department.upper_ascii().utf8_lossy() }
+}
+
+pub fn Name.number_text(self) -> Text? {
+  if @number.is_empty() { none } else { @number.utf8_lossy() }
+}
+
+// A cue with no department isn't in the empty one.
+pub fn Name.is_in(self, department: [u8]) -> Bool {
+  not @department.is_empty() and @department.equals_no_case_ascii(department)
+}

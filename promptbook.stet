@@ -289,14 +289,44 @@ pub fn Index.cue_at(self, book: [u8], offset: Int) -> Cue? {
   if @next(:cue, from: offset) != offset { return none }
   name = read_name(book, offset + 1)
   Cue {
-    department: if name.department.is_empty() {
-      none
-    } else {
-      name.department.upper_ascii().utf8_lossy()
-    },
-    number: if name.number.is_empty() { none } else { name.number.utf8_lossy() },
+    department: name.department_text(),
+    number: name.number_text(),
     description: Span { start: name.end, end: @label(offset).end },
   }
+}
+
+// Returns each department once, in capitals, in the order of their first cues.
+pub fn Index.departments(self, book: [u8]) -> List<Text> {
+  require book.size == @book_size
+
+  var seen = Set<Text>()
+  for cue in @offsets(:cue) {
+    if read_name(book, cue + 1).department_text() is some(department) { seen.add(department) }
+  }
+
+  seen.keys()
+}
+
+// Returns a department's first cue that's at or after `from`, whether it has a number or not.
+pub fn Index.next_cue(self, book: [u8], department: [u8], from: Int) -> Int? {
+  require book.size == @book_size
+
+  for cue in @offsets(:cue)[count_before(@offsets(:cue), from)..] {
+    if read_name(book, cue + 1).is_in(department) { return cue }
+  }
+
+  none
+}
+
+// Returns a department's last cue that's before `before`, whether it has a number or not.
+pub fn Index.previous_cue(self, book: [u8], department: [u8], before: Int) -> Int? {
+  require book.size == @book_size
+
+  for cue in reverse @offsets(:cue)[..count_before(@offsets(:cue), before)] {
+    if read_name(book, cue + 1).is_in(department) { return cue }
+  }
+
+  none
 }
 
 // Returns a label or a speech as it should be shown, with its ends trimmed. A backslash is dropped

@@ -36,3 +36,26 @@ test "only a cue's own offset has parts" {
 }
 
 fn range_of(start: Int, end: Int) -> List<Int> { List.filled_by(end - start, n => start + n) }
+
+test "each department is listed once, in order of first appearance" {
+  expect index_of(mixed).departments(mixed) == ["LX", "SQ", "LXQ"]
+  expect index_of("").departments("").is_empty()
+  expect index_of("*7 * *sq *Fly *SQ").departments("*7 * *sq *Fly *SQ") == ["SQ", "FLY"]
+}
+
+test "stepping through a department passes over dialogue and other departments" {
+  index = index_of(mixed)
+  expect [Int.min_value(), -5, 1, 24, 38, 39, Int.max_value()].map(
+    from => index.next_cue(mixed, "Lx", from)
+  ) == [0, 0, 23, 38, 38, none, none]
+  expect [Int.max_value(), 39, 38, 23, 0, Int.min_value()].map(
+    before => index.previous_cue(mixed, "Lx", before)
+  ) == [38, 38, 23, 0, none, none]
+}
+
+test "only a department's own letters find its cues" {
+  book = mixed + "*\n*12\n"
+  department = each("L", "LX 1", "", " LX", "LX ", "12")
+  expect index_of(book).next_cue(book, department, from: 0) is none
+  expect index_of(book).previous_cue(book, department, before: 1000) is none
+}
