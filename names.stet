@@ -11,7 +11,10 @@ const digits = ascii_set("0123456789")
 pub data Name {
   department: [u8],
   number: [u8],
-  end: Int,  // where the description starts
+  whole: [u8],     // the number's digits before any point
+  fraction: [u8],  // those after it
+  suffix: [u8],    // its letters
+  end: Int,        // where the description starts
 }
 
 // Reads the name in the label that begins at `start`.
@@ -25,7 +28,7 @@ pub fn read_name(text: [u8], start: Int) -> Name {
   number_start = text.skip(department_end, blanks)
   whole_end = text.skip(number_start, digits)
   if department.is_empty() or whole_end == number_start {
-    return Name { department, number: [], end: number_start }
+    return Name { department, number: [], whole: [], fraction: [], suffix: [], end: number_start }
   }
 
   has_point =
@@ -33,7 +36,14 @@ pub fn read_name(text: [u8], start: Int) -> Name {
   fraction_start = if has_point { whole_end + 1 } else { whole_end }
   fraction_end = text.skip(fraction_start, digits)
   end = text.skip(fraction_end, letters)
-  Name { department, number: text[number_start..end], end }
+  Name {
+    department,
+    number: text[number_start..end],
+    whole: text[number_start..whole_end],
+    fraction: text[fraction_start..fraction_end],
+    suffix: text[fraction_end..end],
+    end,
+  }
 }
 
 pub fn Name.department_text(self) -> Text? {
@@ -47,4 +57,19 @@ pub fn Name.number_text(self) -> Text? {
 // A cue with no department isn't in the empty one.
 pub fn Name.is_in(self, department: [u8]) -> Bool {
   not @department.is_empty() and @department.equals_no_case_ascii(department)
+}
+
+// A numbered name in one standard spelling, so that two are the same just if their keys are equal.
+// Its letters are capitals, and its digits have no zeros that add nothing to their value.
+pub data Key { department: List<u8>, whole: List<u8>, fraction: List<u8>, suffix: List<u8> }
+
+// Returns none if the name has no number.
+pub fn Name.key(self) -> Key? {
+  if @number.is_empty() { return none }
+  Key {
+    department: @department.upper_ascii(),
+    whole: @whole[@whole.skip(0, "0")..],
+    fraction: @fraction[..(@fraction.find_last_where(digit => digit != '0') else -1) + 1],
+    suffix: @suffix.upper_ascii(),
+  }
 }

@@ -329,6 +329,19 @@ pub fn Index.previous_cue(self, book: [u8], department: [u8], before: Int) -> In
   none
 }
 
+// Returns the first cue that has the department and the number of `name`, such as "lx 2.5". That's
+// read as a label is, and finds none if it has no number.
+pub fn Index.find_cue(self, book: [u8], name: [u8]) -> Int? {
+  require book.size == @book_size
+
+  wanted = try read_name(name, 0).key()
+  for cue in @offsets(:cue) {
+    if read_name(book, cue + 1).key() == wanted { return cue }
+  }
+
+  none
+}
+
 // Returns a label or a speech as it should be shown, with its ends trimmed. A backslash is dropped
 // only where it escapes a marker, a quote mark or a backslash in the span.
 // `book` should be what was scanned. Bytes that aren't UTF-8 are shown as U+FFFD.

@@ -59,3 +59,28 @@ test "only a department's own letters find its cues" {
   expect index_of(book).next_cue(book, department, from: 0) is none
   expect index_of(book).previous_cue(book, department, before: 1000) is none
 }
+
+fn found_in_mixed(name: [u8]) -> Int? { index_of(mixed).find_cue(mixed, name) }
+
+test found_in_mixed {
+  "lx2.50"        => 38
+  "\t LX 002.5 x" => 38
+  "sq 1.0"        => 6
+  "LXQ 2"         => 31
+  "LX 2"          => none
+  "LX 25"         => none
+  "LX 2.05"       => none
+  "LX 2.5A"       => none
+  "LX 10"         => none
+  "LX"            => none
+  "LX dim"        => none
+  "*LX 1"         => none
+  "1"             => none
+  ""              => none
+}
+
+test "a name finds the first cue that has it, however either is spelled" {
+  book = "*LX *LX 00.0a *LX 0A *LX 0"
+  expect index_of(book).find_cue(book, "lx 0A") == 4
+  expect index_of(book).find_cue(book, "lx 000") == 21
+}
