@@ -73,3 +73,11 @@ pub fn Name.key(self) -> Key? {
     suffix: @suffix.upper_ascii(),
   }
 }
+
+// Compares the numbers alone. With no leading zeros, a whole part that's shorter is lower.
+pub fn Key.is_lower_than(self, other: Key) -> Bool {
+  if @whole.size != other.whole.size { return @whole.size < other.whole.size }
+  if @whole != other.whole { return @whole < other.whole }
+  if @fraction != other.fraction { return @fraction < other.fraction }
+  @suffix < other.suffix
+}

@@ -19,10 +19,13 @@ import ./markup {
   speeches_before,
 }
 import ./names { read_name }
+import ./numbering
 import ./scanner { Scanner }
 import ./suspects
 
 pub type Marker = markup.Marker
+pub type Problem = numbering.Problem
+pub type Fault = numbering.Fault
 
 // An unfinished quotation isn't a failure, since a book has one whenever a line is being typed. The
 // index is complete either way, and has the rest of the book as dialogue.
@@ -340,6 +343,13 @@ pub fn Index.find_cue(self, book: [u8], name: [u8]) -> Int? {
   }
 
   none
+}
+
+// Returns every cue that's unnumbered in a numbered department, or is repeated, or is out of order.
+pub fn Index.numbering_problems(self, book: [u8]) -> List<Problem> {
+  require book.size == @book_size
+
+  numbering.problems(book, @offsets(:cue))
 }
 
 // Returns a label or a speech as it should be shown, with its ends trimmed. A backslash is dropped
