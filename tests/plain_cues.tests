@@ -1,0 +1,164 @@
+// A slow reader of cues' names and their numbering. It's written from the ticket's words, and has
+// to stay apart from the package's, so that one slip can't change both.
+
+import promptbook { Fault, Index, Problem }
+
+data PlainName { department: Text, number: Text, rest: List<u8> }
+data PlainCue { at: Int, name: PlainName }
+
+// Moves as many bytes as it can off the front of `rest`.
+fn take_run(edit rest: List<u8>, fits: fn(u8) -> Bool) -> Text {
+  var run = ""
+  while rest.size > 0 and fits(rest[0]) { run.push_char(Char(rest.remove(0))) }
+  run
+}
+
+fn plain_name(label: [u8]) -> PlainName {
+  var rest = copy label, number = ""
+  _ = take_run(edit rest, byte => byte is ' ' | '\t')
+  department = take_run(edit rest, byte => byte is 'a'..='z' | 'A'..='Z').upper_ascii()
+  _ = take_run(edit rest, byte => byte is ' ' | '\t')
+  if department != "" and rest is ['0'..='9', ..] {
+    number += take_run(edit rest, byte => byte is '0'..='9')
+    if rest is ['.', '0'..='9', ..] {
+      _ = rest.remove(0)
+      number += "." + take_run(edit rest, byte => byte is '0'..='9')
+    }
+
+    number += take_run(edit rest, byte => byte is 'a'..='z' | 'A'..='Z')
+  }
+
+  PlainName { department, number, rest }
+}
+
+fn plain_cues(index: Index, book: [u8]) -> List<PlainCue> {
+  index.offsets(:cue)
+    .map(at => PlainCue { at, name: plain_name(book[at + 1..index.label(at).end]) })
+}
+
+// Pads a number with zeros, where the package strips them, so that it compares as text.
+fn PlainName.padded(self, width: Int) -> Text {
+  letters = @number.trim_chars(ascii_set("0123456789."))
+  (whole, fraction) = @number.trim_suffix(letters).cut('.')
+  whole.pad_start(width, '0') + (fraction else "").pad_end(width, '0') + letters.upper_ascii()
+}
+
+fn PlainName.is_below(self, other: PlainName) -> Bool {
+  width = @number.size + other.number.size
+  @padded(width) < other.padded(width)
+}
+
+fn PlainName.is_same(self, other: PlainName) -> Bool {
+  @number != ""
+    and other.number != ""
+    and @department == other.department
+    and not @is_below(other)
+    and not other.is_below(self)
+}
+
+fn plain_fault(cues: [PlainCue], cue: PlainCue) -> Fault? {
+  numbered =
+    cues.filter(other => other.name.department == cue.name.department and other.name.number != "")
+  if cue.name.number == "" {
+    return if numbered.is_empty() { none } else { :unnumbered }
+  }
+
+  earlier = numbered.filter(other => other.at < cue.at)
+  if earlier.first_where(other => other.name.is_same(cue.name)) is some(first) {
+    return :repeated(first.at)
+  }
+
+  previous = try earlier.last()
+  if cue.name.is_below(previous.name) { :out_of_order(previous.at) } else { none }
+}
+
+fn expect_plain_answers(edit index: Index, book: [u8], typed: [u8]) {
+  _ = index.scan(book)
+  cues = plain_cues(index, book)
+  expect index.numbering_problems(book)
+    == cues.filter_map(cue => plain_fault(cues, cue)
+      .map(fault => Problem { cue_at: cue.at, fault }))
+
+  var departments = List<Text>()
+  for cue in cues {
+    parts = index.cue_at(book, cue.at) else panic("every cue has parts")
+    expect (parts.department else "", parts.number else "")
+      == (cue.name.department, cue.name.number)
+    expect book[parts.description.start..parts.description.end] == cue.name.rest
+    if cue.name.department != "" { departments.push_unique(cue.name.department) }
+  }
+
+  expect index.departments(book) == departments
+  for name in cues.map(cue => copy book[cue.at + 1..]) + [copy typed] {
+    wanted = plain_name(name)
+    expect index.find_cue(book, name) == cues.first_where(cue => cue.name.is_same(wanted))?.at
+  }
+
+  for department in departments.map(name => name.lower_ascii()) + [typed.utf8_lossy()] {
+    own = cues.filter(cue => department != "" and cue.name.department == department.upper_ascii())
+    for at in [-1, book.size] + cues.flat_map(cue => [cue.at, cue.at + 1]) {
+      expect index.next_cue(book, department, at) == own.first_where(cue => cue.at >= at)?.at
+      expect index.previous_cue(book, department, at) == own.last_where(cue => cue.at < at)?.at
+    }
+  }
+}
+
+table Part     | text: Str {
+  cue          | "*"
+  lights       | "*LX"
+  small_lights | "\n* lx "
+  numbered     | "*LX 1"
+  sound        | "*S\t"
+  zero         | "0"
+  one          | "1"
+  nine         | "9"
+  point        | "."
+  tenth        | ".1"
+  small_a      | "a"
+  capital_a    | "A"
+  capital_b    | "B"
+  space        | " "
+  windows      | "\r\n"
+  scene        | "#"
+  dialogue     | "\"*LX 1\""
+  backslash    | `\`
+  accent       | "È"
+}
+
+fn written(parts: [Part]) -> Text { parts.map(part => part.text).join("") }
+
+test "one index gives the plain answers, in book after book" (
+  drafts: [[Part; 40]; 2],
+  typed: List<Part>,
+) {
+  var index = Index.new()
+  for parts in drafts {
+    expect_plain_answers(edit index, written(parts), written(typed))
+  }
+}
+
+test "any bytes may be a label or a name" (label: List<u8>, typed: List<u8>) {
+  var index = Index.new()
+  expect_plain_answers(edit index, concat(["*", label, "*A", typed]), typed)
+}
+
+// Returns every way of following each text with up to `length` of these characters.
+fn spellings(texts: [Text], characters: Str, length: Int) -> List<Text> {
+  if length == 0 { return copy texts }
+  longer = texts.flat_map(text => characters.char_list().map(next => "{text}{next}"))
+  copy texts + spellings(longer, characters, length - 1)
+}
+
+test "every two short numbers compare as they do when they're padded" {
+  numbers =
+    spellings(["0", "1", "9"], "01.aB", 3).filter(text => plain_name("A{text}").rest.is_empty())
+  var index = Index.new()
+  for first in numbers {
+    for second in numbers {
+      book = "*A{first}*A{second}"
+      _ = index.scan(book)
+      cues = plain_cues(index, book)
+      expect index.numbering_problems(book).first()?.fault == plain_fault(cues, cues[1])
+    }
+  }
+}
