@@ -1,7 +1,8 @@
 // Prints the cue sheet of a prompt book: each cue, under its scene, with the words that it follows.
+// Then it reports any slips in the book's quote marks and cue numbers.
 
 import io
-import promptbook { Index, Span }
+import promptbook { Ending, Index, Problem, Span }
 
 fn cue_sheet(index: Index, book: Str) -> Text {
   require index.book_size == book.size
@@ -35,14 +36,8 @@ fn last_words(speech: Str) -> Text {
   if words.size > 5 { "... {ending}" } else { ending }
 }
 
-fn main() -> u8 {
-  [path] = Env.args() else return io.report(2, "usage: cue_sheet BOOK")
-  book = io.read_text("{path}")
-
-  var index = Index.new()
-  ending = index.scan(book)
-  io.write_stdout(cue_sheet(index, book))
-
+// Returns true if there was anything to report.
+fn report_quotations(edit index: Index, book: Str, ending: Ending) -> Bool {
   // Those after the first usually come from the same slip.
   suspect = index.next_suspect(book, from: 0)
   if suspect is some(first) {
@@ -53,11 +48,44 @@ fn main() -> u8 {
     )
   }
 
-  match ending {
-    :complete => if suspect is none { 0 } else { 1 }
-    :unfinished_quotation(opened_at) => {
-      at = index.position(opened_at)
-      io.report(1, "the quotation at line {at.line}, column {at.column} is never closed")
-    }
+  if ending is :unfinished_quotation(opened_at) {
+    at = index.position(opened_at)
+    Log.line("the quotation at line {at.line}, column {at.column} is never closed")
   }
+
+  suspect is not none or ending is not :complete
+}
+
+// Returns a cue's department, and then its number if it has one.
+fn name_of(index: Index, book: Str, offset: Int) -> Text {
+  cue = index.cue_at(book, offset) else panic("a problem is about cues")
+  department = cue.department else panic("a cue with no department has no problem")
+  if cue.number is some(number) { "{department} {number}" } else { department }
+}
+
+fn describe(index: Index, book: Str, problem: Problem) -> Text {
+  name = name_of(index, book, problem.cue_at)
+  fault = match problem.fault {
+    :unnumbered => "this {name} cue has no number"
+    :repeated(first) => "{name} repeats line {index.position(first).line}"
+    :out_of_order(previous) =>
+      "{name} comes after {name_of(index, book, previous)} on line {index.position(previous).line}"
+  }
+
+  "line {index.position(problem.cue_at).line}: {fault}"
+}
+
+fn main() -> u8 {
+  [path] = Env.args() else return io.report(2, "usage: cue_sheet BOOK")
+  book = io.read_text("{path}")
+
+  var index = Index.new()
+  ending = index.scan(book)
+  io.write_stdout(cue_sheet(index, book))
+  has_slip = report_quotations(edit index, book, ending)
+
+  // These don't go through Log, which would quote a name and cut a long one short.
+  reports = index.numbering_problems(book).map(problem => describe(index, book, problem))
+  for report in reports { io.print_error(report) }
+  if has_slip or not reports.is_empty() { 1 } else { 0 }
 }

@@ -66,6 +66,29 @@ test "a book with no suspect fails only if a quotation is unfinished" with scena
   })
 }
 
+test "every numbering problem is reported, and the sheet is still printed" with scenarios {
+  scenarios.run(main, autostart: false, () => {
+    expect run_on("*LX dusk\n*LX 1\n*LX 30\n# Two\n*LX 4\n*LX 5\n*lx 01.0\n*LX 1\n")
+      == CommandResult {
+        exit_code: 1,
+        stdout: "    1  LX dusk\n    2  LX 1\n    3  LX 30\n"
+          + "Two\n    5  LX 4\n    6  LX 5\n    7  lx 01.0\n    8  LX 1\n",
+        stderr: "line 1: this LX cue has no number\n"
+          + "line 5: LX 4 comes after LX 30 on line 3\n"
+          + "line 7: LX 01.0 repeats line 2\n"
+          + "line 8: LX 1 repeats line 2\n",
+      }
+  })
+}
+
+test "a long number is reported whole" with scenarios {
+  scenarios.run(main, autostart: false, () => {
+    nines = "9".repeat(5000)
+    expect run_on("*a{nines}b\n*a{nines}").stderr
+      == "line 2: A {nines} comes after A {nines}b on line 1\n"
+  })
+}
+
 table Part   | text: Str {
   scene      | "# Act\n"
   speaker    | "@MAUD "
