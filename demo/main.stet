@@ -1,10 +1,17 @@
 // Prints the cue sheet of a prompt book: each cue, under its scene, with the words that it follows.
-// Then it reports any slips in the book's quote marks and cue numbers.
+// Then it reports any slips in the book's quote marks and cue numbers. Given a department, it
+// leaves out the cues of the others.
 
 import io
 import promptbook { Ending, Index, Problem, Span }
 
-fn cue_sheet(index: Index, book: Str) -> Text {
+// Every cue is wanted if no department was asked for.
+fn is_wanted(index: Index, book: Str, offset: Int, department: Str?) -> Bool {
+  asked = department else return true
+  index.cue_at(book, offset)?.department is some(own) and own.equals_no_case_ascii(asked)
+}
+
+fn cue_sheet(index: Index, book: Str, department: Str? = none) -> Text {
   require index.book_size == book.size
 
   // Any number of cues may follow one speech, so each speech is read just once.
@@ -12,6 +19,7 @@ fn cue_sheet(index: Index, book: Str) -> Text {
 
   var sheet = "", scene: Int? = none
   for cue in index.offsets(:cue) {
+    if not is_wanted(index, book, cue, department) { continue }
     if index.previous(:scene, before: cue) is some(heading) and scene != heading {
       scene = heading
       sheet.add("{index.label(heading).text_in(book)}\n")
@@ -76,16 +84,24 @@ fn describe(index: Index, book: Str, problem: Problem) -> Text {
 }
 
 fn main() -> u8 {
-  [path] = Env.args() else return io.report(2, "usage: cue_sheet BOOK")
-  book = io.read_text("{path}")
+  args = Env.args()
+  if not 1 <= args.size <= 2 { return io.report(2, "usage: cue_sheet BOOK [DEPARTMENT]") }
+  book = io.read_text("{args[0]}")
+  department: Text? = args.get(1).map(typed => "{typed}")
 
   var index = Index.new()
   ending = index.scan(book)
-  io.write_stdout(cue_sheet(index, book))
+  io.write_stdout(cue_sheet(index, book, department))
   has_slip = report_quotations(edit index, book, ending)
 
+  var reports = index.numbering_problems(book)
+    .filter(problem => is_wanted(index, book, problem.cue_at, department))
+    .map(problem => describe(index, book, problem))
+  if department is some(asked) and index.next_cue(book, asked, from: 0) is none {
+    reports.push("no cue for {asked}")
+  }
+
   // These don't go through Log, which would quote a name and cut a long one short.
-  reports = index.numbering_problems(book).map(problem => describe(index, book, problem))
   for report in reports { io.print_error(report) }
   if has_slip or not reports.is_empty() { 1 } else { 0 }
 }

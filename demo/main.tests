@@ -29,9 +29,9 @@ test "each cue follows the latest speech that has ended" {
 
 const lighthouse: [u8] = embed "lighthouse.book"
 
-fn run_on(book: [u8]) -> CommandResult {
+fn run_on(book: [u8], arguments: Str = "") -> CommandResult {
   write_file("play.book", book)
-  run_command("play.book")
+  run_command("play.book {arguments}")
 }
 
 test "a suspect quotation is reported, and the sheet is still printed" with scenarios {
@@ -86,6 +86,46 @@ test "a long number is reported whole" with scenarios {
     nines = "9".repeat(5000)
     expect run_on("*a{nines}b\n*a{nines}").stderr
       == "line 2: A {nines} comes after A {nines}b on line 1\n"
+  })
+}
+
+test "a department's sheet has only its cues, and only their scenes" with scenarios {
+  scenarios.run(main, autostart: false, () => {
+    expect run_on(lighthouse, "sq") == CommandResult {
+      exit_code: 0,
+      stdout: "Act 1: The lamp room\n    3  SQ 1 wind and gulls\n    8  SQ 2 foghorn, far off\n"
+        + "         after \"... a ship on the bar.\"\n",
+    }
+
+    expect run_on(lighthouse, "FLY").stdout == "Act 2: The rocks\n   13  FLY 1 storm cloth in\n"
+    expect run_on(lighthouse, "LX SQ")
+      == CommandResult { exit_code: 2, stderr: "usage: cue_sheet BOOK [DEPARTMENT]\n" }
+  })
+}
+
+test "a department with no cue is reported last, as it was typed" with scenarios {
+  scenarios.run(main, autostart: false, () => {
+    expect run_on(lighthouse, "Fog") == CommandResult { exit_code: 1, stderr: "no cue for Fog\n" }
+    typed = each("", "LX 1", "lumière")
+    expect run_on("*LX 1 *LX 1 *12 *lumière \"", "'{typed}'") == CommandResult {
+      exit_code: 1,
+      stderr: "the quotation at line 1, column 27 is never closed\nno cue for {typed}\n",
+    }
+  })
+}
+
+test "quotations are reported first, and then only the department's problems" with scenarios {
+  scenarios.run(main, autostart: false, () => {
+    expect run_on("*LX 2\n*LX 1\n*SQ 1\n*SQ 1\n@A \"Go\n*SQ 2\n", "SQ") == CommandResult {
+      exit_code: 1,
+      stdout: "    3  SQ 1\n    4  SQ 1\n",
+      stderr: "the quotation at line 5, column 4 hides a marker on line 6\n"
+        + "the quotation at line 5, column 4 is never closed\n"
+        + "line 4: SQ 1 repeats line 3\n",
+    }
+
+    expect run_on("*LX 2\n*LX 1\n*SQ 1\n", "SQ")
+      == CommandResult { exit_code: 0, stdout: "    3  SQ 1\n" }
   })
 }
 
