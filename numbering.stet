@@ -10,7 +10,7 @@ pub data Problem { cue_at: Int, fault: Fault }
 
 // Returns the problems of the cues at these offsets, in order.
 pub fn problems(book: [u8], cues: [Int]) -> List<Problem> {
-  require every cue in cues { 0 <= cue < book.size }
+  proved require every cue in cues { 0 <= cue < book.size }
 
   numbered = numbered_departments(book, cues)
   var found = List<Problem>()
@@ -46,7 +46,7 @@ pub fn problems(book: [u8], cues: [Int]) -> List<Problem> {
 }
 
 fn numbered_departments(book: [u8], cues: [Int]) -> Set<List<u8>> {
-  require every cue in cues { 0 <= cue < book.size }
+  proved require every cue in cues { 0 <= cue < book.size }
 
   var numbered = Set<List<u8>>()
   for cue in cues {

@@ -22,3 +22,13 @@ timeout 5 tmp/cue_sheet tmp/crowded.book > tmp/crowded.sheet || {
   exit 1
 }
 cmp tmp/crowded.expected tmp/crowded.sheet
+
+# Half a megabyte of one name, all of which is reported unless another department is asked for.
+awk 'BEGIN { for (n = 1; n <= 131072; n++) print "*A1"; print "*B1" }' > tmp/repeats.book
+awk 'BEGIN { for (n = 2; n <= 131072; n++) print "line " n ": A 1 repeats line 1" }' \
+  > tmp/repeats.expected
+status=0
+timeout 10 tmp/cue_sheet tmp/repeats.book > /dev/null 2> tmp/repeats.reports || status=$?
+[ "$status" = 1 ] || { echo "the demo should exit with 1 in 10 seconds, not $status" >&2; exit 1; }
+cmp tmp/repeats.expected tmp/repeats.reports
+[ "$(timeout 5 tmp/cue_sheet tmp/repeats.book b 2>&1)" = "131073  B1" ]
