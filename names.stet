@@ -3,6 +3,8 @@
 // A name is only ever blanks, letters, digits and a point, and none of those ends a label. So it's
 // read straight from the book, with no search for where the label ends.
 
+import ./naming { Reading, capitals, reading, run_end }
+
 const blanks = ascii_set(" \t")
 const letters = ascii_set_where(byte => byte.is_letter())
 const digits = ascii_set("0123456789")
@@ -17,9 +19,25 @@ pub data Name {
   end: Int,        // where the description starts
 }
 
+// True if this has the same parts as the rules give.
+pub spec fn Name.agrees_with(self, said: Reading) -> Bool {
+  capitals(@department) == said.department
+    and @number == said.number
+    and @whole == said.whole
+    and @fraction == said.fraction
+    and capitals(@suffix) == said.suffix
+    and @end == said.description_at
+}
+
 // Reads the name in the label that begins at `start`.
 pub fn read_name(text: [u8], start: Int) -> Name {
   require 0 <= start <= text.size
+  claim result.agrees_with(reading(text, start))
+  claim result.department.is_ascii(), result.number.is_ascii()
+
+  // A name has no byte that could end a label.
+  claim start <= result.end <= text.size
+  claim every at in start..result.end { text[at] is not '#' | '@' | '*' | '"' | '\n' }
 
   department_start = text.skip(start, blanks)
   department_end = text.skip(department_start, letters)
@@ -27,6 +45,10 @@ pub fn read_name(text: [u8], start: Int) -> Name {
 
   number_start = text.skip(department_end, blanks)
   whole_end = text.skip(number_start, digits)
+  prove department_start == run_end(text, start, :blank)
+  prove department_end == run_end(text, department_start, :letter)
+  prove number_start == run_end(text, department_end, :blank)
+  prove whole_end == run_end(text, number_start, :digit)
   if department.is_empty() or whole_end == number_start {
     return Name { department, number: [], whole: [], fraction: [], suffix: [], end: number_start }
   }
@@ -36,6 +58,8 @@ pub fn read_name(text: [u8], start: Int) -> Name {
   fraction_start = if has_point { whole_end + 1 } else { whole_end }
   fraction_end = text.skip(fraction_start, digits)
   end = text.skip(fraction_end, letters)
+  prove fraction_end == run_end(text, fraction_start, :digit)
+  prove end == run_end(text, fraction_end, :letter)
   Name {
     department,
     number: text[number_start..end],
@@ -47,15 +71,25 @@ pub fn read_name(text: [u8], start: Int) -> Name {
 }
 
 pub fn Name.department_text(self) -> Text? {
+  claim (result is none) == @department.is_empty()
+  claim if @department.is_ascii() and result is some(text) { text.bytes == capitals(@department) }
+
+  proof if @department.is_ascii() { utf8_ascii(capitals(@department)) }
   if @department.is_empty() { none } else { @department.upper_ascii().utf8_lossy() }
 }
 
 pub fn Name.number_text(self) -> Text? {
+  claim (result is none) == @number.is_empty()
+  claim if @number.is_ascii() and result is some(text) { text.bytes == @number }
+
+  proof if @number.is_ascii() { utf8_ascii(@number) }
   if @number.is_empty() { none } else { @number.utf8_lossy() }
 }
 
 // A cue with no department isn't in the empty one.
 pub fn Name.is_in(self, department: [u8]) -> Bool {
+  claim result == (department.size > 0 and capitals(@department) == capitals(department))
+
   not @department.is_empty() and @department.equals_no_case_ascii(department)
 }
 

@@ -17,6 +17,8 @@ pub fn problems(book: [u8], cues: [Int]) -> List<Problem> {
   var firsts = Map<Key, Int>()       // the first cue of each name
   var latest = Map<List<u8>, Int>()  // the last numbered cue of each department, so far
   for cue in cues {
+    invariant every _, at in latest { 0 <= at < book.size }
+
     name = read_name(book, cue + 1)
     key = name.key() else {
       if numbered.has(name.department.upper_ascii()) {

@@ -19,6 +19,7 @@ import ./markup {
   speeches_before,
 }
 import ./names { read_name }
+import ./naming { departments_of, is_cue_of, label_of }
 import ./numbering
 import ./scanner { Scanner }
 import ./suspects
@@ -288,6 +289,15 @@ pub fn Index.label(self, offset: Int) -> Span {
 // other calls about cues, `book` should be what was scanned.
 pub fn Index.cue_at(self, book: [u8], offset: Int) -> Cue? {
   require book.size == @book_size
+  claim (result is not none) == is_marker(@book, offset, :cue)
+  claim if book == @book and result is some(cue) {
+    said = label_of(book, offset)
+    holds(cue.department, said.department)
+      and holds(cue.number, said.number)
+      and cue.description.start == said.description_at
+      and offset < cue.description.start <= cue.description.end
+      and cue.description.end == @label(offset).end
+  }
 
   if @next(:cue, from: offset) != offset { return none }
   name = read_name(book, offset + 1)
@@ -298,12 +308,20 @@ pub fn Index.cue_at(self, book: [u8], offset: Int) -> Cue? {
   }
 }
 
+// True if this is none for a part that's missing, and otherwise has the part's bytes.
+spec fn holds(text: Text?, part: [u8]) -> Bool {
+  if text is some(given) { part.size > 0 and given.bytes == part } else { part.size == 0 }
+}
+
 // Returns each department once, in capitals, in the order of their first cues.
 pub fn Index.departments(self, book: [u8]) -> List<Text> {
   require book.size == @book_size
+  claim result.map(text => text.bytes) == departments_of(book, @offsets(:cue))
 
   var seen = Set<Text>()
-  for cue in @offsets(:cue) {
+  for n, cue in @offsets(:cue) {
+    invariant seen.keys().map(text => text.bytes) == departments_of(book, @offsets(:cue)[..n])
+
     if read_name(book, cue + 1).department_text() is some(department) { seen.add(department) }
   }
 
@@ -313,9 +331,20 @@ pub fn Index.departments(self, book: [u8]) -> List<Text> {
 // Returns a department's first cue that's at or after `from`, whether it has a number or not.
 pub fn Index.next_cue(self, book: [u8], department: [u8], from: Int) -> Int? {
   require book.size == @book_size
+  claim if book == @book and result is some(found) {
+    found >= from and is_cue_of(book, found, department)
+  }
 
-  for cue in @offsets(:cue)[count_before(@offsets(:cue), from)..] {
-    if read_name(book, cue + 1).is_in(department) { return cue }
+  claim every at in from..book.size {
+    if book == @book and is_cue_of(book, at, department) { result is some(found) and found <= at }
+  }
+
+  cues = @offsets(:cue)
+  first = count_before(cues, from)
+  for n in first..cues.size {
+    invariant every passed in first..n { not is_cue_of(book, cues[passed], department) }
+
+    if read_name(book, cues[n] + 1).is_in(department) { return cues[n] }
   }
 
   none
@@ -324,9 +353,20 @@ pub fn Index.next_cue(self, book: [u8], department: [u8], from: Int) -> Int? {
 // Returns a department's last cue that's before `before`, whether it has a number or not.
 pub fn Index.previous_cue(self, book: [u8], department: [u8], before: Int) -> Int? {
   require book.size == @book_size
+  claim if book == @book and result is some(found) {
+    found < before and is_cue_of(book, found, department)
+  }
 
-  for cue in reverse @offsets(:cue)[..count_before(@offsets(:cue), before)] {
-    if read_name(book, cue + 1).is_in(department) { return cue }
+  claim every at in 0..before {
+    if book == @book and is_cue_of(book, at, department) { result is some(found) and found >= at }
+  }
+
+  cues = @offsets(:cue)
+  end = count_before(cues, before)
+  for n in reverse 0..end {
+    invariant every passed in n..end { not is_cue_of(book, cues[passed], department) }
+
+    if read_name(book, cues[n] + 1).is_in(department) { return cues[n] }
   }
 
   none

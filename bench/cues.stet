@@ -78,10 +78,13 @@ fn play() -> Trial {
 
 // Returns the nth of A, B, ... Z, AA, AB and so on.
 fn letters(n: Int) -> Text {
-  claim terminates
+  var text = "", rest = n
+  while rest >= 0 {
+    text.insert(0, "{Char(u8('A' + rest % 26))}")
+    rest = rest / 26 - 1
+  }
 
-  last = "{Char(u8('A' + n % 26))}"
-  if n < 26 { last } else { letters(n / 26 - 1) + last }
+  text
 }
 
 fn joined(count: Int, cue: fn(Int) -> Text) -> List<u8> {
