@@ -3,7 +3,9 @@
 // A name is only ever blanks, letters, digits and a point, and none of those ends a label. So it's
 // read straight from the book, with no search for where the label ends.
 
-import ./naming { Reading, capitals, reading, run_end }
+import ./naming {
+  Reading, Value, capitals, reading, run_end, without_leading_zeros, without_trailing_zeros,
+}
 
 const blanks = ascii_set(" \t")
 const letters = ascii_set_where(byte => byte.is_letter())
@@ -97,8 +99,20 @@ pub fn Name.is_in(self, department: [u8]) -> Bool {
 // Its letters are capitals, and its digits have no zeros that add nothing to their value.
 pub data Key { department: List<u8>, whole: List<u8>, fraction: List<u8>, suffix: List<u8> }
 
+pub spec fn Key.value(self) -> Value {
+  Value { whole: @whole, fraction: @fraction, suffix: @suffix }
+}
+
 // Returns none if the name has no number.
 pub fn Name.key(self) -> Key? {
+  claim (result is none) == @number.is_empty()
+  claim if result is some(key) {
+    key.department == capitals(@department)
+      and key.whole == without_leading_zeros(@whole)
+      and key.fraction == without_trailing_zeros(@fraction)
+      and key.suffix == capitals(@suffix)
+  }
+
   if @number.is_empty() { return none }
   Key {
     department: @department.upper_ascii(),
@@ -110,6 +124,8 @@ pub fn Name.key(self) -> Key? {
 
 // Compares the numbers alone. With no leading zeros, a whole part that's shorter is lower.
 pub fn Key.is_lower_than(self, other: Key) -> Bool {
+  claim result == @value().is_below(other.value())
+
   if @whole.size != other.whole.size { return @whole.size < other.whole.size }
   if @whole != other.whole { return @whole < other.whole }
   if @fraction != other.fraction { return @fraction < other.fraction }

@@ -3,6 +3,8 @@
 
 pub module
 
+part proofs/naming
+
 import ./markup { is_byte, is_marker }
 
 pub type Class = blank | letter | digit
@@ -25,6 +27,10 @@ pub spec fn run_end(text: [u8], at: Int, class: Class) -> Int {
   if is_a(text, at, class) { run_end(text, at + 1, class) } else { at }
 }
 
+pub spec fn are_digits(text: [u8]) -> Bool {
+  every byte in text { '0' <= byte <= '9' }
+}
+
 pub spec fn capitals(text: [u8]) -> [u8] { text.map(byte => byte.upper_ascii()) }
 
 // What a label says. A part that it doesn't have is empty.
@@ -40,6 +46,8 @@ pub spec data Reading {
 // Reads the label, or the typed name, that begins at `start`.
 pub spec fn reading(text: [u8], start: Int) -> Reading {
   opaque
+
+  claim are_digits(result.whole), are_digits(result.fraction)
 
   if start < 0 or start > text.size { return Reading { description_at: start } }
   first = run_end(text, start, :blank)
@@ -79,4 +87,77 @@ pub spec fn departments_of(book: [u8], cues: [Int]) -> [[u8]] {
   earlier = departments_of(book, cues[..cues.size - 1])
   department = label_of(book, last).department
   if department.size == 0 or earlier.has(department) { earlier } else { earlier + [department] }
+}
+
+pub spec fn without_leading_zeros(digits: [u8]) -> [u8] {
+  if digits.first() == '0' { without_leading_zeros(digits[1..]) } else { digits }
+}
+
+pub spec fn without_trailing_zeros(digits: [u8]) -> [u8] {
+  if digits.last() == '0' { without_trailing_zeros(digits[..digits.size - 1]) } else { digits }
+}
+
+// What matters of a number. `numbers_compare_by_value` shows that this is its decimal value.
+pub spec data Value { whole: [u8], fraction: [u8], suffix: [u8] }
+
+pub spec fn Reading.value(self) -> Value {
+  Value {
+    whole: without_leading_zeros(@whole),
+    fraction: without_trailing_zeros(@fraction),
+    suffix: @suffix,
+  }
+}
+
+pub spec fn Value.is_below(self, other: Value) -> Bool {
+  opaque
+
+  @whole.size < other.whole.size
+    or @whole.size == other.whole.size and @whole < other.whole
+    or @whole == other.whole and @fraction < other.fraction
+    or @whole == other.whole and @fraction == other.fraction and @suffix < other.suffix
+}
+
+// True if there's a cue at this offset that has a number, and has the same department as `name`.
+pub spec fn is_numbered_with(book: [u8], at: Int, name: Reading) -> Bool {
+  is_marker(book, at, :cue)
+    and label_of(book, at).number.size > 0
+    and label_of(book, at).department == name.department
+}
+
+// True if there's a cue at this offset that has the same department and number as `name`.
+pub spec fn is_named(book: [u8], at: Int, name: Reading) -> Bool {
+  is_numbered_with(book, at, name)
+    and name.number.size > 0
+    and label_of(book, at).value() == name.value()
+}
+
+pub spec fn digit_at(fraction: [u8], place: Int) -> Int { Int(fraction.get(place) else '0') - 48 }
+
+// Returns a number's decimal value times ten to the power of `places`, so 2.5 is 250 at two places.
+pub spec fn Reading.scaled(self, places: Int) -> Int {
+  if places <= 0 { return value_of_digits(@whole, 10) }
+  10 * @scaled(places - 1) + digit_at(@fraction, places - 1)
+}
+
+// What has to come of the rule for comparing digits: numbers of any length are ordered by their
+// exact decimal values, and then by their letters.
+pub proof fn numbers_compare_by_value(a: Reading, b: Reading, places: Int) {
+  spec is_tied = a.scaled(places) == b.scaled(places)
+
+  require are_digits(a.whole), are_digits(a.fraction), a.fraction.size <= places
+  require are_digits(b.whole), are_digits(b.fraction), b.fraction.size <= places
+
+  claim (a.value() == b.value()) == (is_tied and a.suffix == b.suffix)
+  claim a.value().is_below(b.value())
+    == if is_tied { a.suffix < b.suffix } else { a.scaled(places) < b.scaled(places) }
+
+  leading_zeros_add_nothing(a.whole)
+  leading_zeros_add_nothing(b.whole)
+  wholes_compare(a.value().whole, b.value().whole)
+  wholes_compare(b.value().whole, a.value().whole)
+  places_compare(a, b, places)
+  places_compare(b, a, places)
+  if is_tied { fractions_tie(a.fraction, b.fraction, places) }
+  trailing_zeros_add_nothing(a.fraction)
+  trailing_zeros_add_nothing(b.fraction)
 }

@@ -19,7 +19,7 @@ import ./markup {
   speeches_before,
 }
 import ./names { read_name }
-import ./naming { departments_of, is_cue_of, label_of }
+import ./naming { departments_of, is_cue_of, is_named, label_of, reading }
 import ./numbering
 import ./scanner { Scanner }
 import ./suspects
@@ -376,9 +376,17 @@ pub fn Index.previous_cue(self, book: [u8], department: [u8], before: Int) -> In
 // read as a label is, and finds none if it has no number.
 pub fn Index.find_cue(self, book: [u8], name: [u8]) -> Int? {
   require book.size == @book_size
+  claim if book == @book and result is some(found) { is_named(book, found, reading(name, 0)) }
+  claim every at in 0..book.size {
+    if book == @book and is_named(book, at, reading(name, 0)) {
+      result is some(found) and found <= at
+    }
+  }
 
   wanted = try read_name(name, 0).key()
-  for cue in @offsets(:cue) {
+  for n, cue in @offsets(:cue) {
+    invariant every passed in 0..n { not is_named(book, @offsets(:cue)[passed], reading(name, 0)) }
+
     if read_name(book, cue + 1).key() == wanted { return cue }
   }
 

@@ -1,0 +1,115 @@
+// Lemmas that lead from comparing digits to comparing decimal values.
+
+part of naming
+
+proof fn one_zero_adds_nothing(digits: [u8]) {
+  require digits.first() == '0'
+  claim value_of_digits(digits, 10) == value_of_digits(digits[1..], 10)
+
+  if digits.size > 1 { one_zero_adds_nothing(digits[..digits.size - 1]) }
+}
+
+proof fn leading_zeros_add_nothing(digits: [u8]) {
+  spec rest = without_leading_zeros(digits)
+
+  require are_digits(digits)
+
+  claim are_digits(rest), rest.first() != '0'
+  claim value_of_digits(rest, 10) == value_of_digits(digits, 10)
+
+  if digits.first() == '0' {
+    one_zero_adds_nothing(digits)
+    leading_zeros_add_nothing(digits[1..])
+  }
+}
+
+proof fn trailing_zeros_add_nothing(digits: [u8]) {
+  spec rest = without_trailing_zeros(digits)
+
+  claim rest.size <= digits.size, rest.last() != '0'
+  claim every place in 0..rest.size { rest[place] == digits[place] }
+  claim every place in rest.size..digits.size { digits[place] == '0' }
+
+  if digits.last() == '0' { trailing_zeros_add_nothing(digits[..digits.size - 1]) }
+}
+
+proof fn wholes_compare(a: [u8], b: [u8]) {
+  require are_digits(a), are_digits(b), a.first() != '0', b.first() != '0'
+  decreases b.size
+  claim if a.size < b.size or a.size == b.size and a < b {
+    value_of_digits(a, 10) < value_of_digits(b, 10)
+  }
+
+  if b.size > 0 {
+    wholes_compare(a[..max(a.size - 1, 0)], b[..b.size - 1])
+    if a.size == b.size {
+      last = a.size - 1
+      if a[..last] == b[..last] { less_past(a, b, last) } else { less_before(a, b, last) }
+    }
+  }
+}
+
+// Once two numbers differ, no later place changes their order.
+proof fn places_compare(a: Reading, b: Reading, places: Int) {
+  require are_digits(a.fraction), are_digits(b.fraction), places >= 0
+  decreases places
+  claim if value_of_digits(a.whole, 10) < value_of_digits(b.whole, 10) {
+    a.scaled(places) < b.scaled(places)
+  }
+
+  claim if a.scaled(places) == b.scaled(places) {
+    every place in 0..places { digit_at(a.fraction, place) == digit_at(b.fraction, place) }
+  }
+
+  claim if value_of_digits(a.whole, 10) == value_of_digits(b.whole, 10)
+      and a.scaled(places) < b.scaled(places) {
+    without_trailing_zeros(a.fraction) < without_trailing_zeros(b.fraction)
+  }
+
+  if places > 0 {
+    last = places - 1
+    places_compare(a, b, last)
+    if a.scaled(last) == b.scaled(last)
+        and digit_at(a.fraction, last) < digit_at(b.fraction, last) {
+      first_difference_decides(a.fraction, b.fraction, last)
+    }
+  }
+}
+
+proof fn first_difference_decides(a: [u8], b: [u8], at: Int) {
+  spec low = without_trailing_zeros(a)
+  spec high = without_trailing_zeros(b)
+
+  require are_digits(a), are_digits(b), at >= 0, digit_at(a, at) < digit_at(b, at)
+  require every place in 0..at { digit_at(a, place) == digit_at(b, place) }
+
+  claim low < high
+
+  trailing_zeros_add_nothing(a)
+  trailing_zeros_add_nothing(b)
+  shared = min(at, low.size)
+  prove every place in 0..shared { low[place] == high[place] } by {
+    prove digit_at(a, place) == digit_at(b, place)
+  }
+
+  less_past(low, high, shared)
+}
+
+proof fn fractions_tie(a: [u8], b: [u8], places: Int) {
+  spec x = without_trailing_zeros(a)
+  spec y = without_trailing_zeros(b)
+
+  require a.size <= places, b.size <= places
+  require every place in 0..places { digit_at(a, place) == digit_at(b, place) }
+
+  claim x == y
+
+  trailing_zeros_add_nothing(a)
+  trailing_zeros_add_nothing(b)
+  prove if x.size > 0 { digit_at(a, x.size - 1) == digit_at(b, x.size - 1) }
+  prove if y.size > 0 { digit_at(a, y.size - 1) == digit_at(b, y.size - 1) }
+  prove x.size == y.size
+  prove every place in 0..x.size { x[place] == y[place] } by {
+    prove digit_at(a, place) == digit_at(b, place)
+  }
+}
