@@ -117,18 +117,45 @@ pub spec fn Value.is_below(self, other: Value) -> Bool {
     or @whole == other.whole and @fraction == other.fraction and @suffix < other.suffix
 }
 
-// True if there's a cue at this offset that has a number, and has the same department as `name`.
-pub spec fn is_numbered_with(book: [u8], at: Int, name: Reading) -> Bool {
+// True if there's a cue at this offset that has a number, and this department in capitals.
+pub spec fn is_numbered_in(book: [u8], at: Int, department: [u8]) -> Bool {
   is_marker(book, at, :cue)
     and label_of(book, at).number.size > 0
-    and label_of(book, at).department == name.department
+    and label_of(book, at).department == department
 }
 
 // True if there's a cue at this offset that has the same department and number as `name`.
 pub spec fn is_named(book: [u8], at: Int, name: Reading) -> Bool {
-  is_numbered_with(book, at, name)
+  is_numbered_in(book, at, name.department)
     and name.number.size > 0
     and label_of(book, at).value() == name.value()
+}
+
+// `repeated` has the first cue of that name, and `out_of_order` the one that this cue follows in
+// its department.
+pub type Fault = unnumbered | repeated(first_at: Int) | out_of_order(previous_at: Int)
+
+pub spec fn has_fault(book: [u8], cue: Int, fault: Fault) -> Bool {
+  name = label_of(book, cue)
+  if not is_marker(book, cue, :cue) { return false }
+  match fault {
+    :unnumbered => name.number.size == 0
+      and any at in 0..book.size { is_numbered_in(book, at, name.department) }
+    :repeated(first) => first < cue
+      and is_named(book, first, name)
+      and every at in 0..first { not is_named(book, at, name) }
+    :out_of_order(previous) => name.number.size > 0
+      and (every at in 0..cue { not is_named(book, at, name) })
+      and is_latest(book, previous, name.department, before: cue)
+      and name.value().is_below(label_of(book, previous).value())
+  }
+}
+
+// True if this is the nearest numbered cue of its department that comes before an offset.
+pub spec fn is_latest(book: [u8], cue: Int, department: [u8], before: Int) -> Bool {
+  cue < before
+    and is_numbered_in(book, cue, department)
+    and every at in cue + 1..before { not is_numbered_in(book, at, department) }
 }
 
 pub spec fn digit_at(fraction: [u8], place: Int) -> Int { Int(fraction.get(place) else '0') - 48 }

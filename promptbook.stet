@@ -19,14 +19,14 @@ import ./markup {
   speeches_before,
 }
 import ./names { read_name }
-import ./naming { departments_of, is_cue_of, is_named, label_of, reading }
+import ./naming { departments_of, has_fault, is_cue_of, is_named, label_of, reading }
 import ./numbering
 import ./scanner { Scanner }
 import ./suspects
 
 pub type Marker = markup.Marker
 pub type Problem = numbering.Problem
-pub type Fault = numbering.Fault
+pub type Fault = naming.Fault
 
 // An unfinished quotation isn't a failure, since a book has one whenever a line is being typed. The
 // index is complete either way, and has the rest of the book as dialogue.
@@ -396,6 +396,17 @@ pub fn Index.find_cue(self, book: [u8], name: [u8]) -> Int? {
 // Returns every cue that's unnumbered in a numbered department, or is repeated, or is out of order.
 pub fn Index.numbering_problems(self, book: [u8]) -> List<Problem> {
   require book.size == @book_size
+
+  // Every problem is listed, in book order and one to a cue, and nothing else is.
+  claim every problem in result {
+    book != @book or has_fault(book, problem.cue_at, problem.fault)
+  }
+
+  claim every problem: Problem {
+    if book == @book and has_fault(book, problem.cue_at, problem.fault) { result.has(problem) }
+  }
+
+  claim every n in 1..result.size { result[n - 1].cue_at < result[n].cue_at }
 
   numbering.problems(book, @offsets(:cue))
 }
