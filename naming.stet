@@ -188,3 +188,31 @@ pub proof fn numbers_compare_by_value(a: Reading, b: Reading, places: Int) {
   trailing_zeros_add_nothing(a.fraction)
   trailing_zeros_add_nothing(b.fraction)
 }
+
+// What the rules for faults are for: in a book with none, each cue's number is higher than every
+// earlier one in its department.
+pub proof fn numbers_rise(book: [u8], earlier: Int, later: Int) {
+  spec name = label_of(book, later)
+
+  require every cue in 0..book.size {
+    every fault: Fault { not has_fault(book, cue, fault) }
+  }
+
+  require earlier < later,
+    is_numbered_in(book, earlier, name.department),
+    is_numbered_in(book, later, name.department)
+  decreases later
+
+  claim label_of(book, earlier).value().is_below(name.value())
+
+  previous = latest_before(book, name.department, later)
+  is_new(book, later, later)
+  prove not has_fault(book, later, :out_of_order(previous))
+  prove not is_named(book, previous, name)
+  values_are_ordered(
+    label_of(book, earlier).value(),
+    label_of(book, previous).value(),
+    name.value(),
+  )
+  if earlier < previous { numbers_rise(book, earlier, previous) }
+}

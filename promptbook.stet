@@ -19,7 +19,9 @@ import ./markup {
   speeches_before,
 }
 import ./names { read_name }
-import ./naming { departments_of, has_fault, is_cue_of, is_named, label_of, reading }
+import ./naming {
+  departments_of, has_fault, is_cue_of, is_named, is_numbered_in, label_of, reading,
+}
 import ./numbering
 import ./scanner { Scanner }
 import ./suspects
@@ -408,7 +410,22 @@ pub fn Index.numbering_problems(self, book: [u8]) -> List<Problem> {
 
   claim every n in 1..result.size { result[n - 1].cue_at < result[n].cue_at }
 
-  numbering.problems(book, @offsets(:cue))
+  // If there's none, each department's numbers rise through the book.
+  claim every later in 0..book.size {
+    every earlier in 0..later {
+      name = label_of(book, later)
+      if book == @book
+          and result.is_empty()
+          and is_numbered_in(book, earlier, name.department)
+          and is_marker(book, later, :cue) {
+        name.number.size > 0 and label_of(book, earlier).value().is_below(name.value())
+      }
+    }
+  }
+
+  found = numbering.problems(book, @offsets(:cue))
+  proof if book == @book and found.is_empty() { none_means_rising(book) }
+  found
 }
 
 // Returns a label or a speech as it should be shown, with its ends trimmed. A backslash is dropped

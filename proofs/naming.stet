@@ -1,4 +1,5 @@
-// Lemmas that lead from comparing digits to comparing decimal values.
+// Lemmas that lead from comparing digits to comparing decimal values, and from having no faults to
+// having numbers that rise.
 
 part of naming
 
@@ -111,5 +112,35 @@ proof fn fractions_tie(a: [u8], b: [u8], places: Int) {
   prove x.size == y.size
   prove every place in 0..x.size { x[place] == y[place] } by {
     prove digit_at(a, place) == digit_at(b, place)
+  }
+}
+
+proof fn values_are_ordered(a: Value, b: Value, c: Value) {
+  claim b.is_below(c) or b == c or c.is_below(b)
+  claim if a.is_below(b) and b.is_below(c) { a.is_below(c) }
+}
+
+// Returns a department's last numbered cue before `end`, or -1 if it has none.
+spec fn latest_before(book: [u8], department: [u8], end: Int) -> Int {
+  claim result == -1 or is_latest(book, result, department, before: end)
+  claim every at in result + 1..end { not is_numbered_in(book, at, department) }
+
+  if end <= 0 { return -1 }
+  if is_numbered_in(book, end - 1, department) {
+    end - 1
+  } else {
+    latest_before(book, department, end - 1)
+  }
+}
+
+// A cue that repeats no first cue of its name has no namesake before it at all.
+proof fn is_new(book: [u8], cue: Int, end: Int) {
+  require 0 <= end <= cue, is_marker(book, cue, :cue)
+  require every fault: Fault { not has_fault(book, cue, fault) }
+  claim every at in 0..end { not is_named(book, at, label_of(book, cue)) }
+
+  if end > 0 {
+    is_new(book, cue, end - 1)
+    prove not has_fault(book, cue, :repeated(end - 1))
   }
 }

@@ -74,3 +74,35 @@ proof fn none_is_left(book: [u8], from: Int, first: Int) {
     markup.quotes_pair_up(book, at)
   }
 }
+
+proof fn none_means_rising(book: [u8]) {
+  require numbering.are_problems_before(book, [], book.size)
+  claim every later in 0..book.size {
+    every earlier in 0..later {
+      name = label_of(book, later)
+      if is_numbered_in(book, earlier, name.department) and is_marker(book, later, :cue) {
+        name.number.size > 0 and label_of(book, earlier).value().is_below(name.value())
+      }
+    }
+  } by {
+    prove every cue in 0..book.size {
+      every fault: Fault { not has_fault(book, cue, fault) }
+    } by {
+      no_fault(book, cue, fault)
+    }
+
+    no_fault(book, later, :unnumbered)
+    if is_numbered_in(book, earlier, label_of(book, later).department)
+        and is_marker(book, later, :cue) {
+      naming.numbers_rise(book, earlier, later)
+    }
+  }
+}
+
+proof fn no_fault(book: [u8], cue: Int, fault: Fault) {
+  require numbering.are_problems_before(book, [], book.size)
+  claim not has_fault(book, cue, fault)
+
+  problem = Problem { cue_at: cue, fault }
+  prove not has_fault(book, problem.cue_at, problem.fault)
+}
