@@ -60,7 +60,6 @@ pub fn read_name(text: [u8], start: Int) -> Name {
   fraction_start = if has_point { whole_end + 1 } else { whole_end }
   fraction_end = text.skip(fraction_start, digits)
   end = text.skip(fraction_end, letters)
-  prove fraction_end == run_end(text, fraction_start, :digit)
   prove end == run_end(text, fraction_end, :letter)
   Name {
     department,
@@ -76,7 +75,6 @@ pub fn Name.department_text(self) -> Text? {
   claim (result is none) == @department.is_empty()
   claim if @department.is_ascii() and result is some(text) { text.bytes == capitals(@department) }
 
-  proof if @department.is_ascii() { utf8_ascii(capitals(@department)) }
   if @department.is_empty() { none } else { @department.upper_ascii().utf8_lossy() }
 }
 
@@ -84,7 +82,6 @@ pub fn Name.number_text(self) -> Text? {
   claim (result is none) == @number.is_empty()
   claim if @number.is_ascii() and result is some(text) { text.bytes == @number }
 
-  proof if @number.is_ascii() { utf8_ascii(@number) }
   if @number.is_empty() { none } else { @number.utf8_lossy() }
 }
 

@@ -185,8 +185,6 @@ pub proof fn numbers_compare_by_value(a: Reading, b: Reading, places: Int) {
   places_compare(a, b, places)
   places_compare(b, a, places)
   if is_tied { fractions_tie(a.fraction, b.fraction, places) }
-  trailing_zeros_add_nothing(a.fraction)
-  trailing_zeros_add_nothing(b.fraction)
 }
 
 // What the rules for faults are for: in a book with none, each cue's number is higher than every
@@ -208,7 +206,7 @@ pub proof fn numbers_rise(book: [u8], earlier: Int, later: Int) {
   previous = latest_before(book, name.department, later)
   is_new(book, later, later)
   prove not has_fault(book, later, :out_of_order(previous))
-  prove not is_named(book, previous, name)
+  prove not is_named(book, previous, name)  // Otherwise it would be repeated.
   values_are_ordered(
     label_of(book, earlier).value(),
     label_of(book, previous).value(),

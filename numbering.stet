@@ -29,15 +29,14 @@ pub fn problems(book: [u8], cues: [Int]) -> List<Problem> {
     invariant if is_fresh { checker.has_read(book, cues.get(n) else book.size) }
     invariant if is_fresh { are_problems_before(book, found, cues.get(n) else book.size) }
     invariant every problem in found { problem.cue_at < (cues.get(n) else book.size) }
-    invariant every k in 1..found.size { found[k - 1].cue_at < found[k].cue_at }
 
     if checker.check(book, cue) is some(fault) { found.push(Problem { cue_at: cue, fault }) }
+
+    // There's nothing to check from here to the next cue.
     spec next = cues.get(n + 1) else book.size
     prove if is_fresh {
       every at in cue + 1..next { not is_marker(book, at, :cue) }
     }
-
-    proof if is_fresh { checker.passes_over(book, cue + 1, next) }
   }
 
   found

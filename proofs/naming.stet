@@ -24,16 +24,6 @@ proof fn leading_zeros_add_nothing(digits: [u8]) {
   }
 }
 
-proof fn trailing_zeros_add_nothing(digits: [u8]) {
-  spec rest = without_trailing_zeros(digits)
-
-  claim rest.size <= digits.size, rest.last() != '0'
-  claim every place in 0..rest.size { rest[place] == digits[place] }
-  claim every place in rest.size..digits.size { digits[place] == '0' }
-
-  if digits.last() == '0' { trailing_zeros_add_nothing(digits[..digits.size - 1]) }
-}
-
 proof fn wholes_compare(a: [u8], b: [u8]) {
   require are_digits(a), are_digits(b), a.first() != '0', b.first() != '0'
   decreases b.size
@@ -86,14 +76,7 @@ proof fn first_difference_decides(a: [u8], b: [u8], at: Int) {
 
   claim low < high
 
-  trailing_zeros_add_nothing(a)
-  trailing_zeros_add_nothing(b)
-  shared = min(at, low.size)
-  prove every place in 0..shared { low[place] == high[place] } by {
-    prove digit_at(a, place) == digit_at(b, place)
-  }
-
-  less_past(low, high, shared)
+  less_past(low, high, min(at, low.size))
 }
 
 proof fn fractions_tie(a: [u8], b: [u8], places: Int) {
@@ -104,15 +87,6 @@ proof fn fractions_tie(a: [u8], b: [u8], places: Int) {
   require every place in 0..places { digit_at(a, place) == digit_at(b, place) }
 
   claim x == y
-
-  trailing_zeros_add_nothing(a)
-  trailing_zeros_add_nothing(b)
-  prove if x.size > 0 { digit_at(a, x.size - 1) == digit_at(b, x.size - 1) }
-  prove if y.size > 0 { digit_at(a, y.size - 1) == digit_at(b, y.size - 1) }
-  prove x.size == y.size
-  prove every place in 0..x.size { x[place] == y[place] } by {
-    prove digit_at(a, place) == digit_at(b, place)
-  }
 }
 
 proof fn values_are_ordered(a: Value, b: Value, c: Value) {

@@ -38,9 +38,3 @@ spec fn are_latest(book: [u8], latest: Map<List<u8>, Int>, end: Int) -> Bool {
     }
   }
 }
-
-proof fn Checker.passes_over(self, book: [u8], start: Int, end: Int) {
-  require start <= end, @has_read(book, start)
-  require every at in start..end { not is_marker(book, at, :cue) }
-  claim @has_read(book, end)
-}

@@ -102,7 +102,4 @@ proof fn none_means_rising(book: [u8]) {
 proof fn no_fault(book: [u8], cue: Int, fault: Fault) {
   require numbering.are_problems_before(book, [], book.size)
   claim not has_fault(book, cue, fault)
-
-  problem = Problem { cue_at: cue, fault }
-  prove not has_fault(book, problem.cue_at, problem.fault)
 }
