@@ -29,6 +29,24 @@ test "each cue follows the latest speech that has ended" {
 
 const lighthouse: [u8] = embed "lighthouse.book"
 
+test "with no department, the sheet has every cue" {
+  expect sheet_of(lighthouse.utf8_lossy()).lines() == [
+    "Act 1: The lamp room",
+    "    2  LX 1 dusk, lamp turning",
+    "    3  SQ 1 wind and gulls",
+    "    8  SQ 2 foghorn, far off",
+    `         after "... a ship on the bar."`,
+    "   10  LX 2 lamp fails, house @ 0%",
+    `         after "Then what was that?"`,
+    "Act 2: The rocks",
+    "   13  FLY 1 storm cloth in",
+    "   15  LX 3 one match",
+    `         after "... and tonight it keeps itself."`,
+    "   16  LX 4 slow dawn",
+    `         after "Hold it higher."`,
+  ]
+}
+
 fn run_on(book: [u8], arguments: Str = "") -> CommandResult {
   write_file("play.book", book)
   run_command("play.book {arguments}")
