@@ -36,5 +36,6 @@ None.
 - A name is read before any escape is undone, so a backslash ends it: `*LX \5` has no number.
 - A name that I type may have a description, which is ignored, so `LX 4 dawn` finds `*LX 4 dusk`.
   A department that I type has to be just its letters, so ` LX` has no cue.
+- In `no cue for FOG`, the demo escapes any character that a terminal would act on.
 - The demo shows a speech's last five words, which it splits at ASCII white space. So a speech with
   none, as in Japanese, is shown whole under each of its cues.

@@ -27,8 +27,35 @@ The limits:
   `*LX 1 6" spot *LX 2 8" spot`. Write an inch mark as `6\"`.
 - Only the straight `"` makes dialogue, so pasted curly quotes have to be replaced.
 - A marker counts anywhere outside dialogue, so write `F\# minor` and `\@ 50%`.
-- The index keeps no copy of the book, so scan after each edit, before asking for any text or
-  suspect. Otherwise the answer may be wrong, or the call may panic.
+- The index keeps no copy of the book, so scan after each edit, before any call that takes the book.
+  Otherwise the answer may be wrong, or the call may panic.
+
+## Cues' names and numbering
+A cue's label is read as it was typed, skipping spaces and tabs before each of its first two parts:
+
+| Part | Is | In `*lx 2.5a slow` |
+|-|-|-|
+| Department | ASCII letters. With none, the cue has no number either. | `LX` |
+| Number | Digits, then a point and more digits if they're there, then any ASCII letters | `2.5a` |
+| Description | The rest | `slow` |
+
+Case never matters. Numbers compare exactly, however long, by decimal value and then by their
+letters. So 02.50 is 2.5, and 2 < 2A < 2AA < 2B < 2.10 < 2.5 < 10.
+
+Each department is numbered by itself, across scenes, and gaps are fine. A cue has at most one
+problem, the first of these that fits:
+
+| Fault | The cue |
+|-|-|
+| `:unnumbered` | Has no number, though some cue of its department has. So a plain `*Blackout` is fine. |
+| `:repeated(first_at)` | Has the department and number of an earlier one. The first of those is given. |
+| `:out_of_order(previous_at)` | Has a lower number than the nearest earlier numbered cue of its department, which is given, even if that has a problem too. |
+
+The limits:
+- `*12`, `*LX Q5` and `*LUMIÈRE 3` have no number. The first has no department, the second has a
+  letter where its number would start, and the third's department is `LUMI`. Such a cue can't be
+  found by name, and is only reported if its department has a numbered cue.
+- Letters straight after the digits are part of the number, so write `*LX 4 dusk`, not `*LX 4dusk`.
 
 ## Using it
 Add the package with `stet add PATH_TO_THIS_FOLDER theatre/promptbook`. That proves on your machine
@@ -67,6 +94,47 @@ LX 1 dusk
 SQ 2 foghorn
 ```
 
+To go to a cue, print one department's cues and check the numbering:
+
+```stet
+import theatre/promptbook { Index }
+
+fn main() {
+  book = "*LX 10 dusk\n*SQ 12 bell\n*lx 6 lamp\n*SQ 12.0 gulls\n*LX out\n"
+  var index = Index.new()
+  _ = index.scan(book)
+
+  if index.find_cue(book, "sq12") is some(at) {
+    Console.print("SQ 12 is on line {index.position(at).line}")
+  }
+
+  var from = 0
+  while index.next_cue(book, "LX", from) is some(at) and index.cue_at(book, at) is some(cue) {
+    Console.print("stand by LX {cue.number else "?"}: {cue.description.text_in(book)}")
+    from = at + 1
+  }
+
+  for problem in index.numbering_problems(book) {
+    fault = match problem.fault {
+      :unnumbered => "has no number"
+      :repeated(first) => "repeats line {index.position(first).line}"
+      :out_of_order(previous) => "is lower than line {index.position(previous).line}"
+    }
+
+    Console.print("line {index.position(problem.cue_at).line} {fault}")
+  }
+}
+```
+```text
+SQ 12 is on line 2
+stand by LX 10: dusk
+stand by LX 6: lamp
+stand by LX ?: out
+line 3 is lower than line 1
+line 4 repeats line 2
+line 5 has no number
+```
+
 Offsets count bytes. A marker is `:scene`, `:speaker`, `:cue`, `:quote` or `:line_break`.
 
 | Call on an Index | Returns |
@@ -81,11 +149,20 @@ Offsets count bytes. A marker is `:scene`, `:speaker`, `:cue`, `:quote` or `:lin
 | `speech_at(cursor)` | The span of the words that the cursor is in, or none |
 | `label(offset)` | The span of the label after a marker |
 | `position(offset)` | The line and the column in bytes, both from 1 |
+| `cue_at(book, offset)` | A cue's `department` in capitals, its `number` as typed and the span of its `description`, or none if the offset isn't a cue's. The first two are optional. |
+| `departments(book)` | Each department once, in capitals, in order of first appearance |
+| `next_cue(book, department, from)` | The department's first cue at or after `from`, numbered or not, or none |
+| `previous_cue(book, department, before)` | Its last one before `before`, or none |
+| `find_cue(book, name)` | The first cue with that name, which is read as a label is, or none. A name with no number finds none. |
+| `numbering_problems(book)` | Every problem in book order, each with its `cue_at` and its `fault` |
 
 `next_suspect` reads the dialogue as far as the next suspect. It needs an index that it can edit,
-since it keeps its place there to make stepping quick. Each other query takes a few binary searches
-at most. The last three calls panic on an offset outside the book, as `speech` does on a number that
-it doesn't have, and `next_suspect` on a book of another size than was scanned.
+since it keeps its place there to make stepping quick. The calls about cues keep nothing, and read
+the name of each cue that they pass. Each other query takes a few binary searches at most.
+
+`speech_at`, `label` and `position` panic on an offset outside the book, as `speech` does on a
+number that it doesn't have. Each query that takes the book panics on one of another size than was
+scanned.
 
 `span.text_in(book)` gives a span's text, trimmed. It drops a backslash only where that escapes a
 `#`, `@`, `*`, `"` or `\` in the span, so `C:\sounds\bell.wav` is shown as it was typed.
@@ -93,6 +170,16 @@ it doesn't have, and `next_suspect` on a book of another size than was scanned.
 The demo prints a book's cue sheet:
 
     stet build demo/main.stet -o tmp/cue_sheet && tmp/cue_sheet demo/lighthouse.book
+
+On standard error it reports the first suspect quotation, an unfinished one, and then every
+numbering problem. It exits with 1 if it reported anything.
+
+    line 5: this LX cue has no number
+    line 9: LX 4 repeats line 7
+    line 12: LX 6 comes after LX 10 on line 11
+
+Add a department, as in `tmp/cue_sheet demo/lighthouse.book sq`, for only its cues and its numbering
+problems. If it has no cue, the last report is `no cue for` and what you typed.
 
 ## How it works
 blocks.stet compares each 64 bytes with the six special ones, to get six masks. One subtraction
@@ -120,14 +207,21 @@ These are for 512 KiB, on a 2.6 GHz Intel Xeon:
 Stepping through all the suspects adds 0.1 to 0.4 ms for a play, and about 2 ms for the slowest book
 that's been tried, which has over 100,000 of them.
 
-Reading a play of that size a byte at a time takes 1.1 ms. Each marker costs 8 bytes, so the
+A scan doesn't read cues' names. names.stet does that when it's asked, and numbering.stet checks
+them with hash tables. Scanning and then listing the problems takes about 1.5 ms for a play with
+5,000 cues, and 35 ms for the slowest book that's been tried, which has 91,000 departments. Scanning
+and stepping through a department takes 0.4 ms for that play, and at most 22 ms. bench/cues.stet
+times those.
+
+Reading a play of 512 KiB a byte at a time takes 1.1 ms. Each marker costs 8 bytes, so the
 session's index is about 270 KB, and a scan uses 11 KB of stack. The buffers reserve up to about
 twice what's needed, or half the book's size each if it starts with a crowd of markers. They only
 touch what they use, and they never shrink.
 
 ## What's proved, and what's tested
-markup.stet states the markup's rules a byte at a time, and the claims in promptbook.stet use its
-words. It's a public module, so your own claims can use them too, with `index.book`.
+markup.stet states the markup's rules a byte at a time, and naming.stet those for cues' names and
+numbering. The claims in promptbook.stet use their words. Both are public modules, so your own
+claims can use them too, with `index.book`.
 
 Proved, for every book of any length, and whatever the index held before:
 - `scan` leaves just the offsets that the rules give, in order. That covers short books and long
@@ -147,6 +241,16 @@ Proved, for every book of any length, and whatever the index held before:
   speech.
 - `text_in` gives all of a span's bytes but the backslashes that escape a marker, a quote mark or a
   backslash in it, as std's `utf8_lossy` decodes them and its `trim` trims them.
+- Given the book that was scanned, `cue_at` gives a cue's three parts, all within its label, and
+  none for any other offset. `departments` lists each department once, in order of first appearance.
+- Given that book, `next_cue` and `previous_cue` return the department's nearest cue, and `find_cue`
+  the first with that name, or none if there's none. They never skip one, and only ever land on a
+  cue of that book, outside dialogue.
+- Given that book, `numbering_problems` lists every problem, in book order and one to a cue, and
+  nothing else. If it lists none, then each cue that follows a numbered one of its department has a
+  higher number.
+- In all of those, numbers of any length compare by their exact decimal value, and then their
+  letters.
 - A scan always ends, and so does `next_suspect`. No call panics unless it's given an offset, a
   number or a span that's out of range, or a book of the wrong size. Running out of memory isn't
   covered.
@@ -161,6 +265,11 @@ The proofs stop at these, which are only tested:
   an earlier draft allocates nothing.
 - Speed. test/replay.sh fails if the median scan of half a megabyte takes over 3 ms, or if the
   fastest takes over 5 ms along with stepping through its suspects, for any of nine kinds of book.
+  test/cues.sh fails if the fastest scan, along with listing the problems or stepping through a
+  department, takes over 5 ms for a play with 5,000 cues, or over 100 ms for any of eight hard
+  books. None of those is made to collide in std's hash tables.
+- That naming.stet says what the words above do. tests/plain_cues.tests compares the calls about
+  cues with a slow reader that shares no code with either.
 - The machine code, since the proofs are about the source. test/replay.sh compares the index and its
   suspects with the plain reader's after each of a thousand keystrokes, and test/session.sh checks a
   checksum of all the answers in the editor's session. Both run with and without AVX-512.
