@@ -208,7 +208,7 @@ Stepping through all the suspects adds 0.1 to 0.4 ms for a play, and about 2 ms 
 that's been tried, which has over 100,000 of them.
 
 A scan doesn't read cues' names. names.stet does that when it's asked, and numbering.stet checks
-them with hash tables. Scanning and then listing the problems takes about 1.5 ms for a play with
+them with hash tables. Scanning and then listing the problems takes about 2 ms for a play with
 5,000 cues, and 35 ms for the slowest book that's been tried, which has 91,000 departments. Scanning
 and stepping through a department takes 0.4 ms for that play, and at most 22 ms. bench/cues.stet
 times those.

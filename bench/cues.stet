@@ -6,7 +6,6 @@ import promptbook { Index }
 import random
 
 const book_size = 512 * 1024
-const runs = 9
 const play_time_allowed = 5ms
 const time_allowed = 100ms
 
@@ -20,6 +19,7 @@ data Trial {
   cues: Int,
   problems: Int,
   allowed: Duration = time_allowed,
+  runs: Int = 9,
 }
 
 // Returns how many things were found.
@@ -73,6 +73,7 @@ fn play() -> Trial {
     cues: 1250,
     problems: 49,
     allowed: play_time_allowed,
+    runs: 200,  // Nine would all fall in one busy moment.
   }
 }
 
@@ -164,7 +165,7 @@ fn main() -> u8 {
     for question in Question.all {
       // A busy machine only ever adds time, so the fastest run is the one that's judged.
       var fastest = 1h
-      for _ in 0..runs {
+      for _ in 0..trial.runs {
         start = Clock.monotonic()
         _ = index.scan(trial.book)
         count = ask(index, trial, question)
