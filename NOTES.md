@@ -1,7 +1,11 @@
 # Notes
 
 ## Open questions
-None.
+- Should a line that begins with `#`, `@` or `*` inside dialogue get that marker's tag? The ticket
+  for tags goes by the first byte alone, and doesn't mention dialogue. But SPEC.md and rule 2 say
+  that nothing in dialogue is ever taken for a cue, so such a line is tagged plain. The margin then
+  agrees with the cue sheet, and `next_suspect` reports the quotation. The cost is that a cue which
+  a stray quote mark hides loses its tag too, until the slip is mended.
 
 ## What must always hold
 1. The index is the one that I'd get by reading the book a byte at a time, wherever the blocks
@@ -23,6 +27,14 @@ None.
    backslash in the same span.
 10. I'm told of every numbering problem, once and in book order, and of no other. If there's none,
     each department's numbers rise through the book. Numbers compare exactly, however long.
+11. The lines, in order and joined by line feeds, are the whole book. They count from 1, there's one
+    more than there are line feeds, and any other number gives none.
+12. The position of a line's start is that line, column 1.
+13. A line is tagged scene, speaker or cue just when its first byte that isn't a space or a tab is a
+    `#`, `@` or `*` outside dialogue. It's blank if it has only spaces, tabs and carriage returns, or
+    nothing. Any other line is plain.
+14. A line near the end comes as quickly as one near the start, and asking for every line of a
+    half-megabyte play takes a few milliseconds.
 
 ## Other rules
 - Only a line feed ends a line. The carriage return of a CR LF is trimmed from a label's text.
