@@ -14,6 +14,14 @@ pub type Marker =
   | quote       // a " that opens or closes dialogue
   | line_break  // a line feed, anywhere
 
+// What the margin shows beside a line. Its indent is the spaces and tabs that it begins with.
+pub type Tag =
+  | scene    // a scene's marker follows the indent
+  | speaker  // a speaker's does
+  | cue      // a cue's does
+  | blank    // it has nothing but spaces, tabs and carriage returns
+  | plain    // any other line
+
 pub spec fn is_byte(book: [u8], at: Int, byte: u8) -> Bool {
   0 <= at < book.size and book[at] == byte
 }

@@ -27,6 +27,7 @@ import ./scanner { Scanner }
 import ./suspects
 
 pub type Marker = markup.Marker
+pub type Tag = markup.Tag
 pub type Problem = numbering.Problem
 pub type Fault = naming.Fault
 
@@ -39,6 +40,9 @@ pub data Span { start: Int, end: Int }
 
 // Both count from 1, and a column counts bytes.
 pub data Position { line: Int, column: Int }
+
+// A line's span keeps any indent and any carriage return, and leaves out its line feed.
+pub data Line { span: Span, tag: Tag }
 
 // A quotation in which a line begins with a marker, as happens when a quote mark is stray or
 // missing. These are the offsets of its opening mark and of its first such marker.
@@ -162,6 +166,40 @@ pub fn Index.position(self, offset: Int) -> Position {
   passed = count_before(breaks, offset)
   line_start = if passed == 0 { 0 } else { breaks[passed - 1] + 1 }
   Position { line: passed + 1, column: offset - line_start + 1 }
+}
+
+// Returns the line that has this number, counting from 1, or none if no line has. `book` should be
+// what was scanned.
+pub fn Index.line(self, book: [u8], number: Int) -> Line? {
+  require book.size == @book_size
+
+  breaks = @offsets(:line_break)
+  if number < 1 or number > breaks.size + 1 { return none }
+  span = Span {
+    start: if number == 1 { 0 } else { breaks[number - 2] + 1 },
+    end: breaks.get(number - 1) else @book_size,
+  }
+
+  Line { span, tag: @tag(book, span) }
+}
+
+const indent = ascii_set(" \t")
+const blanks = ascii_set(" \t\r")
+
+fn Index.tag(self, book: [u8], line: Span) -> Tag {
+  require book.size == @book_size, 0 <= line.start <= line.end <= book.size
+
+  first = book[..line.end].skip(line.start, indent)
+  if book[..line.end].skip(first, blanks) == line.end { return :blank }
+
+  // A spoken line is never a scene, a speaker or a cue, whatever it begins with.
+  match book[first] {
+    '#' | '@' | '*' if @speech_at(first) is not none => :plain
+    '#' => :scene
+    '@' => :speaker
+    '*' => :cue
+    else => :plain
+  }
 }
 
 // Counts the quotations, including one that's unfinished.
