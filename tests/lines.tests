@@ -1,5 +1,6 @@
-import promptbook { Index, Tag }
+import promptbook { Index, Position, Tag }
 import ./books { index_of }
+import ./plain
 
 fn line_of(index: Index, book: [u8], number: Int) -> (Int, Int, Tag)? {
   line = try index.line(book, number)
@@ -78,4 +79,53 @@ test "a line of dialogue, finished or not, is never a scene, a speaker or a cue"
     == [:speaker, :plain, :blank, :plain, :plain, :cue]
   expect tags_of("*LX 1 6\" spot\n*LX 2\n") == [:cue, :plain, :blank]
   expect tags_of("*LX 1 6\\\" spot\n*LX 2\n") == [:cue, :cue, :blank]
+}
+
+fn check_lines(edit index: Index, book: [u8]) {
+  _ = index.scan(book)
+  expected = plain.lines(book)
+  var texts = List<List<u8>>()
+  for number in 1..=expected.size {
+    line = index.line(book, number) else panic("line {number} is missing")
+    expect line == expected[number - 1]
+    expect index.position(line.span.start) == Position { line: number, column: 1 }
+    texts.push(book[line.span.start..line.span.end])
+  }
+
+  expect index.line(book, expected.size + 1) is none
+  expect texts.join("\n") == book
+}
+
+const keys = "#@*\"\\\n \t\ra"
+
+test "every book of four keys has the plain reader's lines" {
+  var index = Index.new()
+  for n in 0..keys.size.pow(4) {
+    check_lines(edit index, List.filled_by(4, at => keys[n / keys.size.pow(at) % keys.size]))
+  }
+}
+
+type KeyNumber = Int where 0 <= it < keys.size
+type Stroke = key(KeyNumber) | held(KeyNumber, books.RunLength) | new_line(KeyNumber)
+
+test "each draft has the plain reader's lines" (strokes: List<Stroke>) {
+  var index = Index.new(), book = List<u8>()
+  for stroke in strokes {
+    match stroke {
+      :key(key) => book.push(keys[key])
+      :held(key, length) => book.grow_by(length, keys[key])
+      :new_line(key) => book.extend(['\n', keys[key]])
+    }
+  }
+
+  check_lines(edit index, book)
+  check_lines(edit index, book[book.size / 2..])
+}
+
+test "only spaces and tabs indent, however many, and a carriage return is the only other blank" {
+  var index = Index.new()
+  indent = " \t".repeat(each(0, 8, 40))
+  for byte in 0..256 {
+    check_lines(edit index, concat([indent, [u8(byte)], indent, "\n", indent, [u8(byte)], "*"]))
+  }
 }

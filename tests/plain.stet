@@ -1,7 +1,7 @@
 // The byte-at-a-time reader that the scanner has to agree with. It's written from the markup's
 // rules, and has to stay apart from the scanner, so that one slip can't change both.
 
-import promptbook { Ending, Index, Suspect }
+import promptbook { Ending, Index, Line, Span, Suspect, Tag }
 import ../markup { is_open, is_open_since, offsets_before }
 
 pub data Reading {
@@ -73,6 +73,25 @@ pub fn suspects(book: [u8]) -> List<Suspect> {
         break
       }
     }
+  }
+
+  found
+}
+
+// Splits the book at its line feeds, and tags each line by the markers that `read_book` finds.
+pub fn lines(book: [u8]) -> List<Line> {
+  reading = read_book(book)
+  var found = List<Line>(), start = 0
+  for text in book.split('\n') {
+    var tag: Tag = if text.all(byte => byte is ' ' | '\t' | '\r') { :blank } else { :plain }
+    if text.find_where(byte => byte != ' ' and byte != '\t') is some(indent) {
+      if reading.scenes.has(start + indent) { tag = :scene }
+      if reading.speakers.has(start + indent) { tag = :speaker }
+      if reading.cues.has(start + indent) { tag = :cue }
+    }
+
+    found.push(Line { span: Span { start, end: start + text.size }, tag })
+    start += text.size + 1
   }
 
   found
