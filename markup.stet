@@ -83,6 +83,27 @@ pub spec fn is_line_start(book: [u8], start: Int, of: Int) -> Bool {
     and every at in start..of { not is_byte(book, at, '\n') }
 }
 
+// True if these bytes are all of the line that has this number, apart from its line feed.
+pub spec fn is_line(book: [u8], start: Int, end: Int, number: Int) -> Bool {
+  is_line_start(book, start, of: end)
+    and (end == book.size or is_byte(book, end, '\n'))
+    and number == 1 + book[..start].count(byte => byte == '\n')
+}
+
+// Returns the tag of the line from `start` to `end`.
+pub spec fn tag_of(book: [u8], start: Int, end: Int) -> Tag {
+  require 0 <= start, end <= book.size
+  decreases end - start
+
+  if start >= end { return :blank }
+  if book[start] is ' ' | '\t' { return tag_of(book, start + 1, end) }
+  if is_marker(book, start, :scene) { return :scene }
+  if is_marker(book, start, :speaker) { return :speaker }
+  if is_marker(book, start, :cue) { return :cue }
+  is_blank = every at in start..end { book[at] is ' ' | '\t' | '\r' }
+  if is_blank { :blank } else { :plain }
+}
+
 // True if there's a line feed before `at`, with nothing but spaces and tabs between.
 pub spec fn follows_indent(book: [u8], at: Int) -> Bool {
   if at <= 0 or at > book.size { return false }

@@ -172,7 +172,25 @@ pub fn Index.position(self, offset: Int) -> Position {
 // what was scanned.
 pub fn Index.line(self, book: [u8], number: Int) -> Line? {
   require book.size == @book_size
+  claim (result is not none) == (1 <= number <= 1 + @book.count(byte => byte == '\n'))
+  claim if result is some(line) {
+    markup.is_line(@book, line.span.start, line.span.end, number)
+  }
 
+  claim if result is some(line) {
+    @position(line.span.start) == Position { line: number, column: 1 }
+  }
+
+  claim if book == @book and result is some(line) {
+    line.tag == markup.tag_of(book, line.span.start, line.span.end)
+  }
+
+  // A line that begins in dialogue is never taken for a scene, a speaker or a cue.
+  claim if book == @book and result is some(line) and is_open(book, line.span.start) {
+    line.tag is :plain | :blank
+  }
+
+  proof markup.line_breaks_end_lines(@book, @book_size)
   breaks = @offsets(:line_break)
   if number < 1 or number > breaks.size + 1 { return none }
   span = Span {
@@ -180,6 +198,7 @@ pub fn Index.line(self, book: [u8], number: Int) -> Line? {
     end: breaks.get(number - 1) else @book_size,
   }
 
+  proof markup.line_between_breaks(@book, number)
   Line { span, tag: @tag(book, span) }
 }
 
@@ -188,8 +207,12 @@ const blanks = ascii_set(" \t\r")
 
 fn Index.tag(self, book: [u8], line: Span) -> Tag {
   require book.size == @book_size, 0 <= line.start <= line.end <= book.size
+  proved require markup.is_line_start(@book, line.start, of: line.end)
+  claim if book == @book { result == markup.tag_of(book, line.start, line.end) }
+  claim if book == @book and is_open(book, line.start) { result is :plain | :blank }
 
   first = book[..line.end].skip(line.start, indent)
+  proof markup.indent_is_ignored(book, line.start, first, line.end)
   if book[..line.end].skip(first, blanks) == line.end { return :blank }
 
   // A spoken line is never a scene, a speaker or a cue, whatever it begins with.

@@ -71,3 +71,28 @@ pub proof fn speech_after(book: [u8], number: Int) {
   prove offsets_before(book, opening, :quote).size == 2 * number
   quotes_pair_up(book, opening)
 }
+
+// The bytes between one line break and the next are a line.
+pub proof fn line_between_breaks(book: [u8], number: Int) {
+  spec breaks = offsets_before(book, book.size, :line_break)
+
+  require 1 <= number <= breaks.size + 1
+
+  spec start = if number == 1 { 0 } else { breaks[number - 2] + 1 }
+  claim is_line(book, start, breaks.get(number - 1) else book.size, number)
+
+  offsets_are_markers(book, book.size, :line_break)
+  offsets_split(book, start, book.size, :line_break)
+  line_breaks_end_lines(book, start)
+}
+
+// An indent doesn't change a line's tag, or open or close a quotation.
+pub proof fn indent_is_ignored(book: [u8], start: Int, first: Int, end: Int) {
+  require 0 <= start <= first <= end <= book.size
+  require every at in start..first { book[at] is ' ' | '\t' }
+  decreases first - start
+  claim tag_of(book, start, end) == tag_of(book, first, end)
+  claim is_open(book, start) == is_open(book, first)
+
+  if start < first { indent_is_ignored(book, start + 1, first, end) }
+}
