@@ -57,6 +57,21 @@ The limits:
   found by name, and is only reported if its department has a numbered cue.
 - Letters straight after the digits are part of the number, so write `*LX 4 dusk`, not `*LX 4dusk`.
 
+## Lines and their tags
+`index.line(book, number)` gives a line's `span`, to go to it, and its `tag`, for the margin. Lines
+count from 1, as positions do. A book has one more line than it has line feeds, so a final line feed
+is followed by an empty line. The span keeps any indent and any carriage return, and leaves out the
+line feed.
+
+| Tag | The line |
+|-|-|
+| `:scene` `:speaker` `:cue` | Begins with `#`, `@` or `*` outside dialogue, after any spaces and tabs |
+| `:blank` | Is empty, or has only spaces, tabs and carriage returns |
+| `:plain` | Is anything else, even if a marker comes later in it |
+
+Nothing in dialogue is taken for a cue, so a spoken line that begins with `*never*` is plain. So is
+a cue that a stray quote mark hides, which `next_suspect` will lead you to.
+
 ## Using it
 Add the package with `stet add PATH_TO_THIS_FOLDER theatre/promptbook`. That proves on your machine
 that it can't panic, which takes about half a minute the first time.
@@ -149,6 +164,7 @@ Offsets count bytes. A marker is `:scene`, `:speaker`, `:cue`, `:quote` or `:lin
 | `speech_at(cursor)` | The span of the words that the cursor is in, or none |
 | `label(offset)` | The span of the label after a marker |
 | `position(offset)` | The line and the column in bytes, both from 1 |
+| `line(book, number)` | That line's `span` and `tag`, or none if the number isn't a line's |
 | `cue_at(book, offset)` | A cue's `department` in capitals, its `number` as typed and the span of its `description`, or none if the offset isn't a cue's. The first two are optional. |
 | `departments(book)` | Each department once, in capitals, in order of first appearance |
 | `next_cue(book, department, from)` | The department's first cue at or after `from`, numbered or not, or none |
@@ -158,7 +174,8 @@ Offsets count bytes. A marker is `:scene`, `:speaker`, `:cue`, `:quote` or `:lin
 
 `next_suspect` reads the dialogue as far as the next suspect. It needs an index that it can edit,
 since it keeps its place there to make stepping quick. The calls about cues keep nothing, and read
-the name of each cue that they pass. Each other query takes a few binary searches at most.
+the name of each cue that they pass. `line` goes straight to its line, and reads as far as the first
+byte that isn't blank. Beyond that, a query takes a few binary searches at most.
 
 `speech_at`, `label` and `position` panic on an offset outside the book, as `speech` does on a
 number that it doesn't have. Each query that takes the book panics on one of another size than was
@@ -213,6 +230,9 @@ them with hash tables. Scanning and then listing the problems takes about 2 ms f
 and stepping through a department takes 0.4 ms for that play, and at most 22 ms. bench/cues.stet
 times those.
 
+Asking for all 16,650 lines of a play takes 0.4 ms. It takes 7 ms for the slowest book that's been
+tried, whose 175,000 lines each have a marker and a quote mark. bench/lines.stet times those.
+
 Reading a play of 512 KiB a byte at a time takes 1.1 ms. Each marker costs 8 bytes, so the
 session's index is about 270 KB, and a scan uses 11 KB of stack. The buffers reserve up to about
 twice what's needed, or half the book's size each if it starts with a crowd of markers. They only
@@ -232,6 +252,11 @@ Proved, for every book of any length, and whatever the index held before:
 - `next` and `previous` return the nearest marker and never skip one, and `within` returns those in
   the span, in order, and no others.
 - `position` gives the line and column that counting line feeds would.
+- `line` gives the whole of the line with that number, and none just when there's no such line. The
+  position of its start is that line, column 1. The lines, in order and joined by line feeds, are
+  the whole book (tests/agreement.stet).
+- Given the book that was scanned, a line's tag is the one in the table above. A line that begins in
+  dialogue is only ever plain or blank.
 - `speech_count` counts the quotations, `speech` gives all the words of the one with that number,
   and `speech_at` gives those of the one that the cursor is in, or none if it's in none.
 - Given the book that was scanned, `next_suspect` returns the first suspect at or after the offset,
@@ -267,7 +292,8 @@ The proofs stop at these, which are only tested:
   fastest takes over 5 ms along with stepping through its suspects, for any of nine kinds of book.
   test/cues.sh fails if the fastest scan, along with listing the problems or stepping through a
   department, takes over 5 ms for a play with 5,000 cues, or over 100 ms for any of eight hard
-  books. None of those is made to collide in std's hash tables.
+  books. None of those is made to collide in std's hash tables. test/lines.sh fails if the fastest
+  pass over every line takes over 3 ms for a play, or over 50 ms for any of five hard books.
 - That naming.stet says what the words above do. tests/plain_cues.tests compares the calls about
   cues with a slow reader that shares no code with either.
 - The machine code, since the proofs are about the source. test/replay.sh compares the index and its
