@@ -243,48 +243,50 @@ markup.stet states the markup's rules a byte at a time, and naming.stet those fo
 numbering. The claims in promptbook.stet use their words. Both are public modules, so your own
 claims can use them too, with `index.book`.
 
+Two limits apply to everything that's proved:
+- A call that takes the book has to be given the one that was last scanned. Queries check only its
+  size, and `text_in` only that the span fits, so an edit with no scan can give a wrong answer
+  without warning.
+- The proofs follow the rules above, and can't know what the writer meant. Dialogue is whatever
+  follows an unescaped, straight `"`, up to the next one or the book's end. A cue that a stray quote
+  mark hides isn't a cue, and `*LX Q5` has no number. So a book with no report may still have a slip.
+
 Proved, for every book of any length, and whatever the index held before:
-- `scan` leaves just the offsets that the rules give, in order. That covers short books and long
-  ones, from comparing the bytes to writing the offsets. A plain byte-at-a-time reader
-  (tests/plain.stet) is proved to give the same index and the same ending (tests/agreement.stet).
+- `scan` finds every marker, in order, and nothing else. It gives the same index and the same ending
+  as a plain byte-at-a-time reader (tests/plain.stet and tests/agreement.stet).
 - Nothing in dialogue is taken for a cue, a speaker or a scene.
 - A quotation is reported as unfinished just when it is, with the quote mark that opened it.
 - `next` and `previous` return the nearest marker and never skip one, and `within` returns those in
   the span, in order, and no others.
-- `position` gives the line and column that counting line feeds would.
+- `position` gives the line and column that counting line feeds and bytes would.
 - `line` gives the whole of the line with that number, and none just when there's no such line. The
   position of its start is that line, column 1. The lines, in order and joined by line feeds, are
   the whole book (tests/agreement.stet).
-- Given the book that was scanned, a line's tag is the one in the table above. A line that begins in
-  dialogue is only ever plain or blank.
+- A line's tag is the one in the table of tags. A line that begins in dialogue is only ever plain or
+  blank.
 - `speech_count` counts the quotations, `speech` gives all the words of the one with that number,
-  and `speech_at` gives those of the one that the cursor is in, or none if it's in none.
-- Given the book that was scanned, `next_suspect` returns the first suspect at or after the offset,
-  with its first marker that begins a line, or none if there's none. It changes no other answer. If
-  a book has no suspect, every marker that begins a line after a line feed is in the index.
+  and `speech_at` gives those of the one that the cursor is in, or none if it's outside dialogue.
+- `next_suspect` returns the first suspect that opens at or after the offset, or none if there's
+  none. It gives the first marker that begins a line in it, and changes no other call's answer.
+- If a book has no suspect, no quotation hides a marker that begins a line. One in the middle of a
+  line may still be hidden.
 - `label` runs to the next marker or the book's end, and never crosses a line break or the edge of a
   speech.
-- `text_in` gives all of a span's bytes but the backslashes that escape a marker, a quote mark or a
-  backslash in it, as std's `utf8_lossy` decodes them and its `trim` trims them.
-- Given the book that was scanned, `cue_at` gives a cue's three parts, all within its label, and
-  none for any other offset. `departments` lists each department once, in order of first appearance.
-- Given that book, `next_cue` and `previous_cue` return the department's nearest cue, and `find_cue`
-  the first with that name, or none if there's none. They never skip one, and only ever land on a
-  cue of that book, outside dialogue.
-- Given that book, `numbering_problems` lists every problem, in book order and one to a cue, and
-  nothing else. If it lists none, then each cue that follows a numbered one of its department has a
-  higher number.
-- In all of those, numbers of any length compare by their exact decimal value, and then their
-  letters.
+- `text_in` drops just the backslashes that escape a marker, a quote mark or a backslash in the span.
+  It then decodes and trims what's left.
+- `cue_at` gives a cue's three parts, all within its label, and none for any other offset.
+  `departments` lists each department once, in order of first appearance.
+- `next_cue` and `previous_cue` return the department's nearest cue, and `find_cue` the first with
+  that name, or none if there's none. They never skip one, and only ever land on a cue.
+- `numbering_problems` lists every problem, in book order and one to a cue, and nothing else. If it
+  lists none, then each cue that follows a numbered one of its department has a higher number.
+- Cues' numbers, however long, compare by their exact decimal value, and then by their letters.
 - A scan always ends, and so does `next_suspect`. No call panics unless it's given an offset, a
-  number or a span that's out of range, or a book of the wrong size. Running out of memory isn't
-  covered.
-
-In all of that, dialogue is whatever lies between one unescaped, straight `"` and the next. The
-proofs can't know what the writer meant.
+  speech's number or a span that's out of range, or a book of the wrong size. Running out of memory
+  isn't covered.
 
 The proofs stop at these, which are only tested:
-- What that decoding and trimming do to a span's text.
+- How `text_in` decodes UTF-8 and trims white space, which it leaves to the standard library.
 - Memory. A scan allocates when a buffer is outgrown, or to size the buffers for a much longer book.
   tests/typing.tests checks that this is rare while typing, and tests/long.tests that going back to
   an earlier draft allocates nothing.
@@ -294,8 +296,8 @@ The proofs stop at these, which are only tested:
   department, takes over 5 ms for a play with 5,000 cues, or over 100 ms for any of eight hard
   books. None of those is made to collide in std's hash tables. test/lines.sh fails if the fastest
   pass over every line takes over 3 ms for a play, or over 50 ms for any of five hard books.
-- That naming.stet says what the words above do. tests/plain_cues.tests compares the calls about
-  cues with a slow reader that shares no code with either.
+- That the rules in naming.stet are those under "Cues' names and numbering". tests/plain_cues.tests
+  compares the calls about cues with a slow reader that has its own code for names and numbers.
 - The machine code, since the proofs are about the source. test/replay.sh compares the index and its
   suspects with the plain reader's after each of a thousand keystrokes, and test/session.sh checks a
   checksum of all the answers in the editor's session. Both run with and without AVX-512.
