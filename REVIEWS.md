@@ -43,3 +43,51 @@ worst come first. `<LF>`, `<CR>` and `<NBSP>` are a line feed, a carriage return
 11. **The demo's sheet passes on what's in the book.** A terminal's escape codes are printed as they
     are. A speech with no spaces is shown whole under each cue, so 2,000 Japanese characters and
     5,000 cues made a sheet of 30 MB.
+
+## 2027-01-06, at 451512e
+No bug found. This review looked where the one above didn't.
+
+### What I tried
+- Compared the demo's sheet, reports and exit code with a model of my own, on 10,000 random books,
+  with and without a department. They had odd white space, NULs, and one play inside another, both
+  quoted and escaped. I also cut demo/lighthouse.book short at every byte. Nothing differed.
+- On 300 books, compared a fresh index with one that was copied for undo, one copied into a task,
+  and one of a slice of a larger buffer, at every alignment. All agreed, and gave the same answers
+  with and without AVX-512, in a development build and in JavaScript. Valgrind reported nothing.
+  I couldn't build for ARM, macOS or Windows here.
+- Timed 26 hard books of half a megabyte, including their first runs, and typed names of 500,000
+  bytes. With a scan, the slowest took 2.5 ms for the suspects, 34 ms for the problems, 19 ms for a
+  department and 11 ms for every line. Anagrams, and names that differ only in the middle, didn't
+  slow the hash tables. I didn't work out true collisions.
+- Typed a book of 12,000 bytes, and deleted it again. Five keystrokes allocated, and no deletion.
+- Released both of README.md's examples from a new project, and proved a caller's own claim in the
+  words of markup.stet and naming.stet.
+
+### For the owner to decide
+None of these breaks a written rule, but each could hurt a user. I ran each one. The worst come
+first, and the numbers go on from the list above.
+
+12. **Going to a name can land on the wrong cue, with no warning.** Whatever follows the number is
+    ignored. In `*LX 5<LF>*LX 5A`, `find_cue` takes `LX 5 A` to LX 5, and in `*LX 2<LF>*LX 2.5` it
+    takes `LX 2,5` to LX 2.
+13. **A department can't have a digit or a space in it.** In `*SPOT1 10<LF>*SPOT1 11`, both cues are
+    SPOT 1. So `SPOT1 11` finds the first, the second is said to repeat it, and the demo has
+    `no cue for SPOT1`. `*Follow spot 1` twice gets no report.
+14. **A quotation inside a speech spoils the words that a cue follows.** For
+    `@A "He said "stop"" *LX 1` the sheet has `after ""`, and for
+    `@A "They call her "Patience" now." *LX 1` it has only `after "now."`. The demo exits with 0.
+15. **The sheet's `after` ignores stage directions, and stops at a scene.** The cue in
+    `@A "Goodnight."<LF>Ten minutes pass.<LF>*LX 1 dawn` comes `after "Goodnight."`, so an operator
+    could go early. In `@A "Put out the light."<LF># Two<LF>*LX 1`, it follows no words at all.
+16. **Two more ways to lose a cue get no report.** The SQ sheet for `*SQ 1<LF>*LX 2 + SQ 2<LF>*SQ 3`
+    has no SQ 2. The LX sheet for `*SQ 1 D:\fx\*LX 1<LF>*LX 2` has no LX 1, since the folder's last
+    backslash escapes its marker.
+17. **An editor that says `must not panic` can't be released with this package,** though README.md
+    says that `stet add` proves it can't panic. For a function that only scans a book and counts its
+    cues, `stet release` fails with "`scan` may panic", at columns.stet:316. I saw no such panic,
+    and `stet prove deps` passes, so this may be a limit of the toolchain. Under
+    `must only panic explicitly`, a release refuses `numbering_problems(book)` straight after
+    `scan(book)`, until the caller tests that `book.size == index.book_size`.
+18. **An edit with no scan can crash the editor, even if it keeps the size** (see 6). After scanning
+    `*LX<LF>12 dusk`, `cue_at("*LX 12 dusk", 0)` gives a description that starts at 6 and ends at 3,
+    and its `text_in` panics. README.md's limits warn of this.
