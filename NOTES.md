@@ -1,12 +1,5 @@
 # Notes
 
-## Open questions
-- Should a line that begins with `#`, `@` or `*` inside dialogue get that marker's tag? The ticket
-  for tags goes by the first byte alone, and doesn't mention dialogue. But SPEC.md and rule 2 say
-  that nothing in dialogue is ever taken for a cue, so such a line is tagged plain. The margin then
-  agrees with the cue sheet, and `next_suspect` reports the quotation. The cost is that a cue which
-  a stray quote mark hides loses its tag too, until the slip is mended.
-
 ## What must always hold
 1. The index is the one that I'd get by reading the book a byte at a time, wherever the blocks
    happen to begin and end.
