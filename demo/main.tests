@@ -147,6 +147,18 @@ test "quotations are reported first, and then only the department's problems" wi
   })
 }
 
+test "a cue with a no-break space is on its department's sheet, and is checked" with scenarios {
+  scenarios.run(main, autostart: false, () => {
+    expect run_on("*LX 1\n*\u{a0}LX 2\n*LX 3", "LX")
+      == CommandResult { exit_code: 0, stdout: "    1  LX 1\n    2  \u{a0}LX 2\n    3  LX 3\n" }
+    expect run_on("*LX\u{a0}4\n*LX \u{a0}\t4 dusk") == CommandResult {
+      exit_code: 1,
+      stdout: "    1  LX\u{a0}4\n    2  LX \u{a0}\t4 dusk\n",
+      stderr: "line 2: LX 4 repeats line 1\n",
+    }
+  })
+}
+
 table Part   | text: Str {
   scene      | "# Act\n"
   speaker    | "@MAUD "

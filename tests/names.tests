@@ -84,3 +84,22 @@ test "a name finds the first cue that has it, however either is spelled" {
   expect index_of(book).find_cue(book, "lx 0A") == 4
   expect index_of(book).find_cue(book, "lx 000") == 21
 }
+
+test "a no-break space doesn't take a cue out of its department" {
+  book = "*LX 1\n*\u{a0}LX 2\n*LX 3"
+  index = index_of(book)
+  expect index.next_cue(book, "LX", from: 1) == 6
+  expect index.previous_cue(book, "LX", before: 14) == 6
+  expect index.find_cue(book, each("LX 2", "\u{a0}lx\u{a0}2\u{a0}")) == 6
+}
+
+test "no-break spaces mix with spaces and tabs, and a description keeps its own" {
+  expect parts_of("*LX \u{a0}\t4 dusk") == ("LX", "4", "dusk")
+  expect parts_of("*LX\u{a0}4\u{a0}dusk") == ("LX", "4", "\u{a0}dusk")
+}
+
+test "half of a no-break space isn't one" {
+  half: u8 = each(0xc2, 0xa0)
+  expect parts_of(concat(["*", [half], "LX 1"])) == (none, none, "\u{fffd}LX 1")
+  expect parts_of(concat(["*LX", [half]])) == ("LX", none, "\u{fffd}")
+}
