@@ -27,6 +27,16 @@ pub spec fn run_end(text: [u8], at: Int, class: Class) -> Int {
   if is_a(text, at, class) { run_end(text, at + 1, class) } else { at }
 }
 
+// Passes as many spaces, tabs and no-break spaces as possible, and returns where they end.
+pub spec fn gap_end(text: [u8], at: Int) -> Int {
+  decreases text.size - at
+  claim at <= result <= max(at, text.size)
+  claim every passed in at..result { is_a(text, passed, :blank) or text[passed] is 0xc2 | 0xa0 }
+
+  if is_a(text, at, :blank) { return gap_end(text, at + 1) }
+  if is_byte(text, at, 0xc2) and is_byte(text, at + 1, 0xa0) { gap_end(text, at + 2) } else { at }
+}
+
 pub spec fn are_digits(text: [u8]) -> Bool {
   every byte in text { '0' <= byte <= '9' }
 }
@@ -50,12 +60,12 @@ pub spec fn reading(text: [u8], start: Int) -> Reading {
   claim are_digits(result.whole), are_digits(result.fraction)
 
   if start < 0 or start > text.size { return Reading { description_at: start } }
-  first = run_end(text, start, :blank)
+  first = gap_end(text, start)
   if not is_a(text, first, :letter) { return Reading { description_at: first } }
 
   after = run_end(text, first, :letter)
   department = capitals(text[first..after])
-  number = run_end(text, after, :blank)
+  number = gap_end(text, after)
   if not is_a(text, number, :digit) { return Reading { department, description_at: number } }
 
   point = run_end(text, number, :digit)
@@ -70,6 +80,20 @@ pub spec fn reading(text: [u8], start: Int) -> Reading {
     suffix: capitals(text[suffix..end]),
     description_at: end,
   }
+}
+
+// What has to come of that rule: a label has the same name whether any one of its spaces was typed
+// or is a pasted no-break space.
+pub proof fn no_break_space_is_a_space(typed: [u8], space: Int, start: Int) {
+  spec pasted = typed[..space] + [0xc2, 0xa0] + typed[space + 1..]
+  spec name = reading(typed, start)
+
+  require 0 <= start <= space < typed.size, typed[space] == ' '
+
+  claim reading(pasted, start)
+    == Reading { ..name, description_at: moved(name.description_at, space) }
+
+  names_move(typed, pasted, space, start)
 }
 
 pub spec fn label_of(book: [u8], cue: Int) -> Reading { reading(book, cue + 1) }

@@ -1,7 +1,83 @@
-// Lemmas that lead from comparing digits to comparing decimal values, and from having no faults to
-// having numbers that rise.
+// Lemmas that lead from a typed space to a pasted one, from comparing digits to comparing decimal
+// values, and from having no faults to having numbers that rise.
 
 part of naming
+
+// True if `pasted` has a no-break space where `typed` has a space, and is otherwise the same.
+spec fn is_pasted(typed: [u8], pasted: [u8], space: Int) -> Bool {
+  0 <= space < typed.size
+    and pasted.size == typed.size + 1
+    and typed[space] == ' '
+    and pasted[space] == 0xc2
+    and pasted[space + 1] == 0xa0
+    and (every at in 0..space { pasted[at] == typed[at] })
+    and every at in space + 1..typed.size { pasted[at + 1] == typed[at] }
+}
+
+spec fn moved(at: Int, space: Int) -> Int {
+  if at > space { at + 1 } else { at }
+}
+
+proof fn gaps_move(typed: [u8], pasted: [u8], space: Int, at: Int) {
+  require is_pasted(typed, pasted, space), at >= 0
+  decreases typed.size - at
+  claim gap_end(pasted, moved(at, space)) == moved(gap_end(typed, at), space)
+
+  if at < typed.size {
+    gaps_move(typed, pasted, space, at + 1)
+    gaps_move(typed, pasted, space, at + 2)
+  }
+}
+
+proof fn runs_move(typed: [u8], pasted: [u8], space: Int, at: Int, class: Class) {
+  spec end = run_end(typed, at, class)
+
+  require is_pasted(typed, pasted, space), 0 <= at <= typed.size, class != :blank
+  decreases typed.size - at
+
+  claim run_end(pasted, moved(at, space), class) == moved(end, space), (end > space) == (at > space)
+
+  if at < typed.size { runs_move(typed, pasted, space, at + 1, class) }
+}
+
+proof fn slices_move(typed: [u8], pasted: [u8], space: Int, start: Int, end: Int) {
+  require is_pasted(typed, pasted, space), 0 <= start <= end <= typed.size
+  require (end > space) == (start > space)
+  claim pasted[moved(start, space)..moved(end, space)] == typed[start..end]
+}
+
+proof fn names_move(typed: [u8], pasted: [u8], space: Int, start: Int) {
+  spec name = reading(typed, start)
+
+  require is_pasted(typed, pasted, space), 0 <= start <= space
+
+  claim reading(pasted, start)
+    == Reading { ..name, description_at: moved(name.description_at, space) }
+
+  spec first = gap_end(typed, start)
+  spec after = run_end(typed, first, :letter)
+  spec number = gap_end(typed, after)
+  spec point = run_end(typed, number, :digit)
+  spec has_point = is_byte(typed, point, '.') and is_a(typed, point + 1, :digit)
+  spec suffix = if has_point { run_end(typed, point + 1, :digit) } else { point }
+  spec end = run_end(typed, suffix, :letter)
+  gaps_move(typed, pasted, space, start)
+  runs_move(typed, pasted, space, first, :letter)
+  gaps_move(typed, pasted, space, after)
+  runs_move(typed, pasted, space, number, :digit)
+  if has_point {
+    runs_move(typed, pasted, space, point + 1, :digit)
+    slices_move(typed, pasted, space, point + 1, suffix)
+  }
+
+  runs_move(typed, pasted, space, suffix, :letter)
+  slices_move(typed, pasted, space, first, after)
+  slices_move(typed, pasted, space, number, point)
+  slices_move(typed, pasted, space, suffix, end)
+  slices_move(typed, pasted, space, number, end)
+  prove has_point
+    == (is_byte(pasted, moved(point, space), '.') and is_a(pasted, moved(point, space) + 1, :digit))
+}
 
 proof fn one_zero_adds_nothing(digits: [u8]) {
   require digits.first() == '0'

@@ -2,6 +2,7 @@
 // to stay apart from the package's, so that one slip can't change both.
 
 import promptbook { Fault, Index, Problem }
+import ./books { index_of }
 
 data PlainName { department: Text, number: Text, rest: List<u8> }
 data PlainCue { at: Int, name: PlainName }
@@ -13,11 +14,18 @@ fn take_run(edit rest: List<u8>, fits: fn(u8) -> Bool) -> Text {
   run
 }
 
+// Takes any spaces, tabs and no-break spaces off the front of `rest`.
+fn take_gap(edit rest: List<u8>) {
+  while [" ", "\t", "\u{a0}"].first_where(gap => rest.starts_with(gap)) is some(found) {
+    rest.remove_range(0, found.size)
+  }
+}
+
 fn plain_name(label: [u8]) -> PlainName {
   var rest = copy label, number = ""
-  _ = take_run(edit rest, byte => byte is ' ' | '\t')
+  take_gap(edit rest)
   department = take_run(edit rest, byte => byte is 'a'..='z' | 'A'..='Z').upper_ascii()
-  _ = take_run(edit rest, byte => byte is ' ' | '\t')
+  take_gap(edit rest)
   if department != "" and rest is ['0'..='9', ..] {
     number += take_run(edit rest, byte => byte is '0'..='9')
     if rest is ['.', '0'..='9', ..] {
@@ -118,11 +126,15 @@ table Part     | text: Str {
   capital_a    | "A"
   capital_b    | "B"
   space        | " "
+  no_break     | "\u{a0}"
+  pasted       | "*\u{a0}LX\u{a0}"
   windows      | "\r\n"
   scene        | "#"
   dialogue     | "\"*LX 1\""
   backslash    | `\`
   accent       | "È"
+  pound        | "£"  // This has the first byte of a no-break space,
+  grave        | "à"  // and this has its second.
 }
 
 fn written(parts: [Part]) -> Text { parts.map(part => part.text).join("") }
@@ -140,6 +152,25 @@ test "one index gives the plain answers, in book after book" (
 test "any bytes may be a label or a name" (label: List<u8>, typed: List<u8>) {
   var index = Index.new()
   expect_plain_answers(edit index, concat(["*", label, "*A", typed]), typed)
+}
+
+// Returns the cues' names, the lines that have problems, and the line that a typed name finds.
+fn answers(book: Str, typed: Str) -> (List<(Text?, Text?)>, List<Int>, Int?) {
+  index = index_of(book)
+  (
+    index.offsets(:cue)
+      .filter_map(at => index.cue_at(book, at))
+      .map(cue => (cue.department, cue.number)),
+    index.numbering_problems(book).map(problem => index.position(problem.cue_at).line),
+    index.find_cue(book, typed).map(at => index.position(at).line),
+  )
+}
+
+test "pasting no-break spaces for spaces changes no name" (parts: [Part; 40]) {
+  book = written(parts)
+  typed = " lx 1 "
+  expect answers(book.replace(" ", "\u{a0}"), typed) == answers(book, typed)
+  expect answers(book, typed.replace(" ", "\u{a0}")) == answers(book, typed)
 }
 
 // Returns every way of following each text with up to `length` of these characters.
