@@ -28,6 +28,7 @@
     nothing. Any other line is plain.
 14. A line near the end comes as quickly as one near the start, and asking for every line of a
     half-megabyte play takes a few milliseconds.
+15. A no-break space in a cue's name counts just as a space would.
 
 ## Other rules
 - Only a line feed ends a line. The carriage return of a CR LF is trimmed from a label's text.
@@ -38,6 +39,7 @@
   over twice as long as it has ever been. Going back to an earlier draft never allocates.
 - A book needn't be valid UTF-8. `text_in` shows bytes that aren't as U+FFFD. The demo refuses
   such a file.
+- Shown text is trimmed only of ASCII white space, so it keeps a no-break space at either end.
 - A name is read before any escape is undone, so a backslash ends it: `*LX \5` has no number.
 - A name that I type may have a description, which is ignored, so `LX 4 dawn` finds `*LX 4 dusk`.
   A department that I type has to be just its letters, so ` LX` has no cue.

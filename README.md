@@ -25,13 +25,16 @@ does begin that way, put a backslash before the marker.
 The limits:
 - Slips that hide only markers in the middle of a line aren't noticed, as in
   `*LX 1 6" spot *LX 2 8" spot`. Write an inch mark as `6\"`.
+- Tags and suspects go by spaces and tabs alone. A line with a no-break space before its marker is
+  tagged plain, and a quotation that hides it isn't suspect.
 - Only the straight `"` makes dialogue, so pasted curly quotes have to be replaced.
 - A marker counts anywhere outside dialogue, so write `F\# minor` and `\@ 50%`.
 - The index keeps no copy of the book, so scan after each edit, before any call that takes the book.
   Otherwise the answer may be wrong, or the call may panic.
 
 ## Cues' names and numbering
-A cue's label is read as it was typed, skipping spaces and tabs before each of its first two parts:
+A cue's label is read as it was typed, skipping spaces, tabs and no-break spaces (U+00A0) before each
+of its first two parts:
 
 | Part | Is | In `*lx 2.5a slow` |
 |-|-|-|
@@ -276,6 +279,8 @@ Proved, for every book of any length, and whatever the index held before:
   It then decodes and trims what's left.
 - `cue_at` gives a cue's three parts, all within its label, and none for any other offset.
   `departments` lists each department once, in order of first appearance.
+- A label or a typed name has the same department and number if one of its spaces is replaced by a
+  no-break space.
 - `next_cue` and `previous_cue` return the department's nearest cue, and `find_cue` the first with
   that name, or none if there's none. They never skip one, and only ever land on a cue.
 - `numbering_problems` lists every problem, in book order and one to a cue, and nothing else. If it

@@ -4,10 +4,12 @@
 // read straight from the book, with no search for where the label ends.
 
 import ./naming {
-  Reading, Value, capitals, reading, run_end, without_leading_zeros, without_trailing_zeros,
+  Reading, Value, capitals, gap_end, reading, run_end, without_leading_zeros,
+  without_trailing_zeros,
 }
 
 const blanks = ascii_set(" \t")
+const no_break_space = "\u{a0}"
 const letters = ascii_set_where(byte => byte.is_letter())
 const digits = ascii_set("0123456789")
 
@@ -41,15 +43,13 @@ pub fn read_name(text: [u8], start: Int) -> Name {
   claim start <= result.end <= text.size
   claim every at in start..result.end { text[at] is not '#' | '@' | '*' | '"' | '\n' }
 
-  department_start = text.skip(start, blanks)
+  department_start = skip_gap(text, start)
   department_end = text.skip(department_start, letters)
   department = text[department_start..department_end]
 
-  number_start = text.skip(department_end, blanks)
+  number_start = skip_gap(text, department_end)
   whole_end = text.skip(number_start, digits)
-  prove department_start == run_end(text, start, :blank)
   prove department_end == run_end(text, department_start, :letter)
-  prove number_start == run_end(text, department_end, :blank)
   prove whole_end == run_end(text, number_start, :digit)
   if department.is_empty() or whole_end == number_start {
     return Name { department, number: [], whole: [], fraction: [], suffix: [], end: number_start }
@@ -69,6 +69,28 @@ pub fn read_name(text: [u8], start: Int) -> Name {
     suffix: text[fraction_end..end],
     end,
   }
+}
+
+// Returns where the spaces, tabs and no-break spaces at `start` end.
+inline fn skip_gap(text: [u8], start: Int) -> Int {
+  require 0 <= start <= text.size
+  claim start <= result <= text.size
+  claim result == gap_end(text, start)
+
+  var at = start
+  while at < text.size {
+    invariant start <= at <= text.size, gap_end(text, at) == gap_end(text, start)
+
+    if blanks.has(text[at]) {
+      at += 1
+    } else if text[at..].starts_with(no_break_space) {
+      at += no_break_space.size
+    } else {
+      break
+    }
+  }
+
+  at
 }
 
 pub fn Name.department_text(self) -> Text? {
