@@ -64,7 +64,8 @@ fn found_in_mixed(name: [u8]) -> Int? { index_of(mixed).find_cue(mixed, name) }
 
 test found_in_mixed {
   "lx2.50"        => 38
-  "\t LX 002.5 x" => 38
+  "\t LX 002.5 "  => 38
+  "\t LX 002.5 x" => none
   "sq 1.0"        => 6
   "LXQ 2"         => 31
   "LX 2"          => none
@@ -77,6 +78,31 @@ test found_in_mixed {
   "*LX 1"         => none
   "1"             => none
   ""              => none
+}
+
+const near_misses = "*LX 2\n*LX 2.5\n*LX 5 dusk\n*LX 5A\n*SPOT1 10\n*SPOT1 11"
+
+fn found_in_near_misses(name: [u8]) -> Int? { index_of(near_misses).find_cue(near_misses, name) }
+
+test found_in_near_misses {
+  "LX 2,5"                => none
+  "LX 2."                 => none
+  "LX 2.5.1"              => none
+  "LX 5 A"                => none
+  "LX 5 dusk"             => none
+  "SPOT1 11"              => none
+  "lx2.50"                => 6
+  "LX 5 \t\r\n"           => 14
+  "LX 5a"                 => 25
+  "LX 5\n\u{a0}\r\u{a0} " => 14
+  "LX 5\nA"               => none
+  "LX 5\u{c}"             => none
+  "\nLX 5"                => none
+}
+
+test "half of a no-break space can't follow a typed name" {
+  half: u8 = each(0xc2, 0xa0)
+  expect found_in_near_misses(concat(["LX 5", [half]])) is none
 }
 
 test "a name finds the first cue that has it, however either is spelled" {
