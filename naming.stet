@@ -96,6 +96,53 @@ pub proof fn no_break_space_is_a_space(typed: [u8], space: Int, start: Int) {
   names_move(typed, pasted, space, start)
 }
 
+// True if there are only spaces, tabs, no-break spaces, carriage returns and line feeds from `at`
+// on.
+pub spec fn is_blank_from(text: [u8], at: Int) -> Bool {
+  decreases text.size - at
+
+  if at >= text.size { return true }
+  if is_byte(text, at, 0xc2) and is_byte(text, at + 1, 0xa0) { return is_blank_from(text, at + 2) }
+  at >= 0 and text[at] is ' ' | '\t' | '\r' | '\n' and is_blank_from(text, at + 1)
+}
+
+// True if what was typed has no description.
+pub spec fn is_just_a_name(typed: [u8]) -> Bool {
+  is_blank_from(typed, reading(typed, 0).description_at)
+}
+
+// Drops the bytes that a space, a tab, a no-break space or a line's ending is made of.
+pub spec fn without_blanks(text: [u8]) -> [u8] {
+  text.filter(byte => byte is not ' ' | '\t' | 0xc2 | 0xa0 | '\r' | '\n')
+}
+
+// What has to come of the rule for a typed name: all of it is in its department or its number.
+pub proof fn nothing_typed_is_ignored(typed: [u8]) {
+  spec name = reading(typed, 0)
+
+  require is_just_a_name(typed), name.number.size > 0
+
+  claim capitals(without_blanks(typed)) == name.department + capitals(name.number)
+
+  spec first = gap_end(typed, 0)
+  spec after = run_end(typed, first, :letter)
+  spec number = gap_end(typed, after)
+  spec end = name.description_at
+  prove 0 <= first <= after <= number <= end <= typed.size
+  prove name.department == capitals(typed[first..after]) and name.number == typed[number..end]
+  blank_to_the_end(typed, end)
+  prove without_blanks(typed[..first]) == []
+  prove without_blanks(typed[first..after]) == typed[first..after]
+  prove without_blanks(typed[after..number]) == []
+  prove without_blanks(typed[number..end]) == typed[number..end]
+  prove without_blanks(typed[end..]) == []
+  blanks_split(typed, 0, first)
+  blanks_split(typed, first, after)
+  blanks_split(typed, after, number)
+  blanks_split(typed, number, end)
+  prove without_blanks(typed) == typed[first..after] + typed[number..end]
+}
+
 pub spec fn label_of(book: [u8], cue: Int) -> Reading { reading(book, cue + 1) }
 
 // True if there's a cue at this offset, and it belongs to a department that may be in any case.

@@ -20,7 +20,7 @@ import ./markup {
 }
 import ./names { read_name }
 import ./naming {
-  departments_of, has_fault, is_cue_of, is_named, is_numbered_in, label_of, reading,
+  departments_of, has_fault, is_cue_of, is_just_a_name, is_named, is_numbered_in, label_of, reading,
 }
 import ./numbering
 import ./scanner { Scanner }
@@ -440,8 +440,9 @@ pub fn Index.previous_cue(self, book: [u8], department: [u8], before: Int) -> In
 pub fn Index.find_cue(self, book: [u8], name: [u8]) -> Int? {
   require book.size == @book_size
   claim if book == @book and result is some(found) { is_named(book, found, reading(name, 0)) }
+  claim if result is not none { is_just_a_name(name) }
   claim every at in 0..book.size {
-    if book == @book and is_named(book, at, reading(name, 0)) {
+    if book == @book and is_just_a_name(name) and is_named(book, at, reading(name, 0)) {
       result is some(found) and found <= at
     }
   }

@@ -1,4 +1,4 @@
-// Lemmas that lead from a typed space to a pasted one, from comparing digits to comparing decimal
+// Lemmas about the blanks in a name, and those that lead from comparing digits to comparing decimal
 // values, and from having no faults to having numbers that rise.
 
 part of naming
@@ -77,6 +77,24 @@ proof fn names_move(typed: [u8], pasted: [u8], space: Int, start: Int) {
   slices_move(typed, pasted, space, number, end)
   prove has_point
     == (is_byte(pasted, moved(point, space), '.') and is_a(pasted, moved(point, space) + 1, :digit))
+}
+
+proof fn blank_to_the_end(text: [u8], start: Int) {
+  require 0 <= start, is_blank_from(text, start)
+  decreases text.size - start
+  claim every at in start..text.size { text[at] is ' ' | '\t' | 0xc2 | 0xa0 | '\r' | '\n' }
+
+  if start < text.size {
+    blank_to_the_end(text, start + if text[start] == 0xc2 { 2 } else { 1 })
+  }
+}
+
+proof fn blanks_split(text: [u8], start: Int, middle: Int) {
+  require 0 <= start <= middle <= text.size
+  claim without_blanks(text[start..])
+    == without_blanks(text[start..middle]) + without_blanks(text[middle..])
+
+  prove text[start..] == text[start..middle] + text[middle..]
 }
 
 proof fn one_zero_adds_nothing(digits: [u8]) {

@@ -80,6 +80,15 @@ fn plain_fault(cues: [PlainCue], cue: PlainCue) -> Fault? {
   if cue.name.is_below(previous.name) { :out_of_order(previous.at) } else { none }
 }
 
+fn plain_find(cues: [PlainCue], typed: [u8]) -> Int? {
+  wanted = plain_name(typed)
+  if wanted.rest.utf8_lossy().chars.any(c => c is not ' ' | '\t' | '\u{a0}' | '\r' | '\n') {
+    return none
+  }
+
+  cues.first_where(cue => cue.name.is_same(wanted))?.at
+}
+
 fn expect_plain_answers(edit index: Index, book: [u8], typed: [u8]) {
   _ = index.scan(book)
   cues = plain_cues(index, book)
@@ -97,9 +106,13 @@ fn expect_plain_answers(edit index: Index, book: [u8], typed: [u8]) {
   }
 
   expect index.departments(book) == departments
-  for name in cues.map(cue => copy book[cue.at + 1..]) + [copy typed] {
-    wanted = plain_name(name)
-    expect index.find_cue(book, name) == cues.first_where(cue => cue.name.is_same(wanted))?.at
+  expect index.find_cue(book, typed) == plain_find(cues, typed)
+  for cue in cues {
+    label = book[cue.at + 1..index.label(cue.at).end]
+    bare = label[..label.size - cue.name.rest.size]
+    for name in [copy bare, concat([bare, typed]), copy label, copy book[cue.at + 1..]] {
+      expect index.find_cue(book, name) == plain_find(cues, name)
+    }
   }
 
   for department in departments.map(name => name.lower_ascii()) + [typed.utf8_lossy()] {
