@@ -29,6 +29,7 @@
 14. A line near the end comes as quickly as one near the start, and asking for every line of a
     half-megabyte play takes a few milliseconds.
 15. A no-break space in a cue's name counts just as a space would.
+16. Going to a name never ignores part of what I typed.
 
 ## Other rules
 - Only a line feed ends a line. The carriage return of a CR LF is trimmed from a label's text.
@@ -41,8 +42,7 @@
   such a file.
 - Shown text is trimmed only of ASCII white space, so it keeps a no-break space at either end.
 - A name is read before any escape is undone, so a backslash ends it: `*LX \5` has no number.
-- A name that I type may have a description, which is ignored, so `LX 4 dawn` finds `*LX 4 dusk`.
-  A department that I type has to be just its letters, so ` LX` has no cue.
+- A department that I type has to be just its letters, so ` LX` has no cue.
 - In `no cue for FOG`, the demo escapes any character that a terminal would act on.
 - The demo shows a speech's last five words, which it splits at ASCII white space. So a speech with
   none, as in Japanese, is shown whole under each of its cues.

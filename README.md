@@ -45,6 +45,10 @@ of its first two parts:
 Case never matters. Numbers compare exactly, however long, by decimal value and then by their
 letters. So 02.50 is 2.5, and 2 < 2A < 2AA < 2B < 2.10 < 2.5 < 10.
 
+A name that's typed for `find_cue` is read in the same way, but can't have a description. It finds
+none if its number is followed by anything but spaces, tabs, no-break spaces, carriage returns and
+line feeds. So `LX 5` finds `*LX 5 dusk`, while `LX 5 dusk`, `LX 5 A` and `LX 2,5` find nothing.
+
 Each department is numbered by itself, across scenes, and gaps are fine. A cue has at most one
 problem, the first of these that fits:
 
@@ -58,6 +62,10 @@ The limits:
 - `*12`, `*LX Q5` and `*LUMIÈRE 3` have no number. The first has no department, the second has a
   letter where its number would start, and the third's department is `LUMI`. Such a cue can't be
   found by name, and is only reported if its department has a numbered cue.
+- A department has no digit or space. `*SPOT1 10` and `*SPOT1 11` are both SPOT 1, and
+  `*Follow spot 1` is a FOLLOW cue with no number.
+- A number has no comma, slash or second point. `*LX 2,5` and `*LX 2/5` are LX 2, and `*LX 2.5.1` is
+  LX 2.5. The rest is their description.
 - Letters straight after the digits are part of the number, so write `*LX 4 dusk`, not `*LX 4dusk`.
 
 ## Lines and their tags
@@ -172,7 +180,7 @@ Offsets count bytes. A marker is `:scene`, `:speaker`, `:cue`, `:quote` or `:lin
 | `departments(book)` | Each department once, in capitals, in order of first appearance |
 | `next_cue(book, department, from)` | The department's first cue at or after `from`, numbered or not, or none |
 | `previous_cue(book, department, before)` | Its last one before `before`, or none |
-| `find_cue(book, name)` | The first cue with that name, which is read as a label is, or none. A name with no number finds none. |
+| `find_cue(book, name)` | The first cue with that name, or none. A name with no number, or with more after it, finds none. |
 | `numbering_problems(book)` | Every problem in book order, each with its `cue_at` and its `fault` |
 
 `next_suspect` reads the dialogue as far as the next suspect. It needs an index that it can edit,
@@ -283,6 +291,8 @@ Proved, for every book of any length, and whatever the index held before:
   no-break space.
 - `next_cue` and `previous_cue` return the department's nearest cue, and `find_cue` the first with
   that name, or none if there's none. They never skip one, and only ever land on a cue.
+- `find_cue` ignores nothing but blanks. If it finds a cue, all the rest of what was typed is that
+  cue's department and number, in some spelling.
 - `numbering_problems` lists every problem, in book order and one to a cue, and nothing else. If it
   lists none, then each cue that follows a numbered one of its department has a higher number.
 - Cues' numbers, however long, compare by their exact decimal value, and then by their letters.

@@ -4,7 +4,7 @@
 // read straight from the book, with no search for where the label ends.
 
 import ./naming {
-  Reading, Value, capitals, gap_end, reading, run_end, without_leading_zeros,
+  Reading, Value, capitals, gap_end, is_blank_from, reading, run_end, without_leading_zeros,
   without_trailing_zeros,
 }
 
@@ -91,6 +91,24 @@ inline fn skip_gap(text: [u8], start: Int) -> Int {
   }
 
   at
+}
+
+// True if there are only gaps and line endings from `start` on.
+pub fn has_only_blanks(text: [u8], start: Int) -> Bool {
+  require 0 <= start <= text.size
+  claim result == is_blank_from(text, start)
+
+  var at = skip_gap(text, start)
+  proof naming.gaps_are_blank(text, start)
+  while at < text.size and text[at] is '\r' | '\n' {
+    invariant 0 <= at <= text.size, is_blank_from(text, at) == is_blank_from(text, start)
+    invariant gap_end(text, at) == at
+
+    proof naming.gaps_are_blank(text, at + 1)
+    at = skip_gap(text, at + 1)
+  }
+
+  at == text.size
 }
 
 pub fn Name.department_text(self) -> Text? {

@@ -436,7 +436,7 @@ pub fn Index.previous_cue(self, book: [u8], department: [u8], before: Int) -> In
 }
 
 // Returns the first cue that has the department and the number of `name`, such as "lx 2.5". That's
-// read as a label is, and finds none if it has no number.
+// read as a label is, and finds none if it has no number, or has more than blanks after its number.
 pub fn Index.find_cue(self, book: [u8], name: [u8]) -> Int? {
   require book.size == @book_size
   claim if book == @book and result is some(found) { is_named(book, found, reading(name, 0)) }
@@ -447,7 +447,9 @@ pub fn Index.find_cue(self, book: [u8], name: [u8]) -> Int? {
     }
   }
 
-  wanted = try read_name(name, 0).key()
+  typed = read_name(name, 0)
+  if not names.has_only_blanks(name, start: typed.end) { return none }
+  wanted = try typed.key()
   for n, cue in @offsets(:cue) {
     invariant every passed in 0..n { not is_named(book, @offsets(:cue)[passed], reading(name, 0)) }
 

@@ -79,6 +79,20 @@ proof fn names_move(typed: [u8], pasted: [u8], space: Int, start: Int) {
     == (is_byte(pasted, moved(point, space), '.') and is_a(pasted, moved(point, space) + 1, :digit))
 }
 
+pub proof fn gaps_are_blank(text: [u8], at: Int) {
+  spec end = gap_end(text, at)
+
+  require at >= 0
+  decreases text.size - at
+
+  claim is_blank_from(text, end) == is_blank_from(text, at), gap_end(text, end) == end
+
+  if at < text.size {
+    gaps_are_blank(text, at + 1)
+    gaps_are_blank(text, at + 2)
+  }
+}
+
 proof fn blank_to_the_end(text: [u8], start: Int) {
   require 0 <= start, is_blank_from(text, start)
   decreases text.size - start
