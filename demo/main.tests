@@ -159,6 +159,67 @@ test "a cue with a no-break space is on its department's sheet, and is checked" 
   })
 }
 
+test "a direction between a speech and its cue is on the sheet" with scenarios {
+  scenarios.run(main, autostart: false, () => {
+    expect run_on("@A \"Goodnight.\"\nTen minutes pass.\n*LX 1 dawn") == CommandResult {
+      exit_code: 0,
+      stdout: "    3  LX 1 dawn\n         after \"Goodnight.\"\n         then Ten minutes pass.\n",
+    }
+  })
+}
+
+test "each cue has the last direction since its speech, on any department's sheet" with scenarios {
+  book = [
+    `@A "Go". *LX 1 slow`,
+    "She waits.",
+    "She crosses slowly to the open door. *SQ 1",
+    "@B",
+    "*SQ 2",
+    `@B "No." (sits, \#2 chair) *LX 2`,
+    "# Two",
+    "Dawn.",
+    "*LX 3",
+  ].join("\n")
+  sheet: List<Str> = [
+    "    1  LX 1 slow",
+    `         after "Go"`,
+    "    3  SQ 1",
+    `         after "Go"`,
+    "         then ... slowly to the open door.",
+    "    5  SQ 2",
+    `         after "Go"`,
+    "         then ... slowly to the open door.",
+    "    6  LX 2",
+    `         after "No."`,
+    "         then (sits, #2 chair)",
+    "Two",
+    "    9  LX 3",
+  ]
+
+  scenarios.run(main, autostart: false, () => {
+    expect run_on(book).stdout.lines() == sheet
+    expect run_on(book, "SQ").stdout.lines() == sheet[2..8]
+  })
+}
+
+// Returns the last line of the sheet for a speech, then this text, and then a cue.
+fn last_line_after(between: Str) -> Text {
+  copy (sheet_of("\"Go\"{between}*LX 1").lines().last() else "").trim()
+}
+
+test last_line_after {
+  " \t\r\n\u{c}"                         => `after "Go"`
+  `!$%&'()+,-./:;<=>?[]^_{|}~\"\#\@\*\\` => `after "Go"`
+  "@B (sits) *SQ 1 bell\n"               => `after "Go"`
+  " sits\n---\n"                         => "then sits"
+  " sits @B\n"                           => "then sits"
+  "\nShe sits\\\nand waits\r\n"          => "then and waits"
+  "\n3\n"                                => "then 3"
+  "\n…\n"                                => "then …"
+  " sits \"Stop\" "                      => `after "Stop"`
+  " \"one\ntwo\" "                       => `after "one two"`
+}
+
 table Part   | text: Str {
   scene      | "# Act\n"
   speaker    | "@MAUD "

@@ -23,6 +23,26 @@ timeout 5 tmp/cue_sheet tmp/crowded.book > tmp/crowded.sheet || {
 }
 cmp tmp/crowded.expected tmp/crowded.sheet
 
+# The same with directions in place of the long speech.
+awk 'BEGIN {
+  print "@A \"Go.\""
+  for (n = 1; n <= 16000; n++) print "the lamp is out"
+  for (n = 1; n <= 26000; n++) print "*LX " n
+}' > tmp/directed.book
+awk 'BEGIN {
+  for (n = 1; n <= 26000; n++) {
+    print 16001 + n "  LX " n
+    print "         after \"Go.\""
+    print "         then the lamp is out"
+  }
+}' > tmp/directed.expected
+
+timeout 1 tmp/cue_sheet tmp/directed.book > tmp/directed.sheet || {
+  echo "the demo failed, or took over a second" >&2
+  exit 1
+}
+cmp tmp/directed.expected tmp/directed.sheet
+
 # Half a megabyte of one name, all of which is reported unless another department is asked for.
 awk 'BEGIN { for (n = 1; n <= 131072; n++) print "*A1"; print "*B1" }' > tmp/repeats.book
 awk 'BEGIN { for (n = 2; n <= 131072; n++) print "line " n ": A 1 repeats line 1" }' \
