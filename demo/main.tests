@@ -1,10 +1,11 @@
 import sim
 import server/scenarios { CommandResult, run_command, write_file }
+import ./plain { plain_sheet }
 
-fn sheet_of(book: Str) -> Text {
+fn sheet_of(book: Str, department: Str? = none) -> Text {
   var index = Index.new()
   _ = index.scan(book)
-  cue_sheet(index, book)
+  cue_sheet(index, book, department)
 }
 
 expect sheet_of("") == ""
@@ -218,6 +219,31 @@ test last_line_after {
   "\n…\n"                                => "then …"
   " sits \"Stop\" "                      => `after "Stop"`
   " \"one\ntwo\" "                       => `after "one two"`
+}
+
+table Piece   | text: Str {
+  line_break  | "\n"
+  lights      | "*LX "
+  sound       | "*\u{a0}sq "
+  speech      | `"Go now."`
+  word        | "sits "
+  line        | "\nShe waits.\r\n"
+  words       | "a b\tc d "
+  punctuation | "(-.)"
+  space       | " "
+  no_break    | "\u{a0}"
+  speaker     | "@"
+  scene       | "#"
+  quote       | `"`
+  backslash   | `\`
+}
+
+test "any book's sheet is the plain one" (pieces: [Piece; 40]) {
+  book = pieces.map(piece => piece.text).join("")
+  for department in [none, some("LX"), some("SQ")] {
+    expect sheet_of(book, department)
+      == plain_sheet(book, department).map(line => "{line}\n").join("")
+  }
 }
 
 table Part   | text: Str {
