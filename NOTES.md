@@ -30,6 +30,7 @@
     half-megabyte play takes a few milliseconds.
 15. A no-break space in a cue's name counts just as a space would.
 16. Going to a name never ignores part of what I typed.
+17. If a direction comes between a cue and the speech that it's after, the sheet says so.
 
 ## Other rules
 - Only a line feed ends a line. The carriage return of a CR LF is trimmed from a label's text.
@@ -44,5 +45,7 @@
 - A name is read before any escape is undone, so a backslash ends it: `*LX \5` has no number.
 - A department that I type has to be just its letters, so ` LX` has no cue.
 - In `no cue for FOG`, the demo escapes any character that a terminal would act on.
-- The demo shows a speech's last five words, which it splits at ASCII white space. So a speech with
-  none, as in Japanese, is shown whole under each of its cues.
+- The demo splits a speech or a direction into words at ASCII white space. So one with none, as in
+  Japanese, is shown whole under each of its cues.
+- ASCII white space is a space, tab, line feed, form feed or carriage return. So a line with only a
+  no-break space or a vertical tab is a direction.

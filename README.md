@@ -199,6 +199,16 @@ The demo prints a book's cue sheet:
 
     stet build demo/main.stet -o tmp/cue_sheet && tmp/cue_sheet demo/lighthouse.book
 
+A cue that follows a speech in its scene has an `after` line, with that speech's last five words. If
+a stage direction comes between them, a `then` line has the last five words of the last one:
+
+        3  LX 1 dawn
+             after "Goodnight."
+             then Ten minutes pass.
+
+A direction is a stretch of one line that's outside dialogue and labels, and has more than ASCII
+white space and ASCII punctuation. So in `@MAUD (sits)`, the `(sits)` is part of a label.
+
 On standard error it reports the first suspect quotation, an unfinished one, and then every
 numbering problem. It exits with 1 if it reported anything.
 
@@ -316,8 +326,8 @@ The proofs stop at these, which are only tested:
 - The machine code, since the proofs are about the source. test/replay.sh compares the index and its
   suspects with the plain reader's after each of a thousand keystrokes, and test/session.sh checks a
   checksum of all the answers in the editor's session. Both run with and without AVX-512.
-- The demo. demo/main.tests checks its reports and exit codes, and test/cue_sheet.sh its sheet and
-  its time on half a megabyte.
+- The demo. demo/main.tests checks its reports and exit codes, and compares its sheet, directions
+  included, with a slow reader's. test/cue_sheet.sh checks its sheet and its time on half a megabyte.
 
 To follow the proof of `scan`, start at scanner.stet. masking.stet says what each mask has to hold,
 and proofs/ has the other lemmas.
