@@ -21,4 +21,5 @@ expect_release() {
 
 expect_release count_cues "1 cue"
 expect_release count_problems "0 problems"
+expect_release every_call "16 answers"
 exit $status
