@@ -85,7 +85,8 @@ a cue that a stray quote mark hides, which `next_suspect` will lead you to.
 
 ## Using it
 Add the package with `stet add PATH_TO_THIS_FOLDER theatre/promptbook`. That proves on your machine
-that it can't panic, which takes about half a minute the first time.
+that it can't panic, which takes about half a minute the first time. Your own program can say
+`must not panic` too, as slow/every_call.stet does.
 
 ```stet
 import theatre/promptbook { Index }
@@ -326,6 +327,9 @@ The proofs stop at these, which are only tested:
 - The machine code, since the proofs are about the source. test/replay.sh compares the index and its
   suspects with the plain reader's after each of a thousand keystrokes, and test/session.sh checks a
   checksum of all the answers in the editor's session. Both run with and without AVX-512.
+- That a project which adds the package can be released under `must not panic`. slow/release.sh
+  releases three, of which one makes every call. `stet test --scripts` doesn't run it, so run it by
+  hand after changing a claim or a spec function.
 - The demo. demo/main.tests checks its reports and exit codes, and compares its sheet, directions
   included, with a slow reader's. test/cue_sheet.sh checks its sheet and its time on half a megabyte.
 

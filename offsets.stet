@@ -36,6 +36,10 @@ pub fn Offsets.new() -> Offsets { Offsets { slots: [], count: 0 } }
 
 pub inline fn Offsets.all(self) -> [Int] { @slots[..@count] }
 
+// Spec functions have to use this in place of `all`. A project that imports this package doesn't
+// assume that code which they call returns, so it would refuse every guard that rests on them.
+pub spec fn Offsets.are(self, expected: [Int]) -> Bool { @slots[..@count] == expected }
+
 pub inline fn Offsets.clear(edit self) {
   claim @all().is_empty() and @slots == old @slots
 

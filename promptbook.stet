@@ -77,7 +77,7 @@ pub fn Index.scan(edit self, book: [u8]) -> Ending {
   claim terminates
 
   // The index is the one that reading a byte at a time gives, whatever it held before.
-  claim @book == book
+  claim @book == book, @book_size == book.size
   claim every marker: Marker { @offsets(marker) == offsets_before(book, book.size, marker) }
   claim every marker: Marker { @offsets(marker).is_sorted() }
 

@@ -48,11 +48,11 @@ pub fn Scanner.scan(edit self, book: [u8]) {
 
 // True if the buffers hold just the markers that come before `end`.
 spec fn Scanner.has_read(self, book: [u8], end: Int) -> Bool {
-  @scenes.all() == offsets_before(book, end, :scene)
-    and @speakers.all() == offsets_before(book, end, :speaker)
-    and @cues.all() == offsets_before(book, end, :cue)
-    and @quotes.all() == offsets_before(book, end, :quote)
-    and @line_breaks.all() == offsets_before(book, end, :line_break)
+  @scenes.are(offsets_before(book, end, :scene))
+    and @speakers.are(offsets_before(book, end, :speaker))
+    and @cues.are(offsets_before(book, end, :cue))
+    and @quotes.are(offsets_before(book, end, :quote))
+    and @line_breaks.are(offsets_before(book, end, :line_break))
 }
 
 // Below this size, setting up a Chunk takes longer than it saves.
