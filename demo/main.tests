@@ -221,6 +221,31 @@ test last_line_after {
   " \"one\ntwo\" "                       => `after "one two"`
 }
 
+test "a book's control characters are spelled out on its sheet" with scenarios {
+  book =
+    "# One\u{1b}[8m\r\n@A \"go\u{1b}[31m\" sits\u{1b}c\r\n*LX 1 a\rb\r\n*LX 2 \u{1b}[1A\u{1b}[2K"
+  sheet = [
+    `One\x1b[8m`,
+    `    3  LX 1 a\x0db`,
+    `         after "go\x1b[31m"`,
+    `         then sits\x1bc`,
+    `    4  LX 2 \x1b[1A\x1b[2K`,
+    `         after "go\x1b[31m"`,
+    `         then sits\x1bc`,
+  ]
+
+  scenarios.run(main, autostart: false, () => {
+    expect run_on(book) == CommandResult { exit_code: 0, stdout: sheet.join("\n") + "\n" }
+  })
+}
+
+test sheet_of {
+  "*LX 1\n*LX 2 \u{1b}[1A\u{1b}[2K"        => "    1  LX 1\n    2  LX 2 \\x1b[1A\\x1b[2K\n"
+  "*LX 1 \u{9b}\té"                        => "    1  LX 1 \\xc2\\x9b\té\n"
+  "*\u{0}\u{1f} ~\u{7f}\u{80}\u{9f}\u{a0}" => "    1  \\x00\\x1f ~\\x7f\\xc2\\x80\\xc2\\x9f\u{a0}\n"
+  "\"a\rb\u{c}c d e f\r\"\u{b}*"           => "    1  \n         after \"... b c d e f\"\n         then \\x0b\n"
+}
+
 table Piece   | text: Str {
   line_break  | "\n"
   lights      | "*LX "

@@ -102,3 +102,8 @@ test "a span may cut an escape in two" {
   expect Span { start: 2, end: 4 }.text_in(`\\\*`) == "*"
   expect Span { start: 0, end: 2 }.text_in(`F\#`) == `F\`
 }
+
+test "an editor is given control characters as they are" {
+  book = "*LX 1 a\rb\u{1b}[2K\u{9b}"
+  expect index_of(book).label(0).text_in(book) == book[1..]
+}
