@@ -11,8 +11,14 @@ fn is_wanted(index: Index, book: Str, offset: Int, department: Str?) -> Bool {
   index.cue_at(book, offset)?.department is some(own) and own.equals_no_case_ascii(asked)
 }
 
+// True if the only control characters are tabs and line feeds.
+spec fn is_safe_to_print(text: Str) -> Bool {
+  every c in text.chars { c is '\t' | '\n' | ' '..='~' or c >= '\u{a0}' }
+}
+
 fn cue_sheet(index: Index, book: Str, department: Str? = none) -> Text {
   require index.book_size == book.size
+  claim is_safe_to_print(result)
 
   // Any number of cues may follow one speech, so each speech is read just once.
   endings = List.filled_by(index.speech_count(), n => last_words(index.speech(n).text_in(book)))

@@ -261,6 +261,8 @@ table Piece   | text: Str {
   scene       | "#"
   quote       | `"`
   backslash   | `\`
+  escape      | "\u{1b}"
+  carriage    | "\r"
 }
 
 test "any book's sheet is the plain one" (pieces: [Piece; 40]) {
@@ -269,6 +271,13 @@ test "any book's sheet is the plain one" (pieces: [Piece; 40]) {
     expect sheet_of(book, department)
       == plain_sheet(book, department).map(line => "{line}\n").join("")
   }
+}
+
+test "any character may be anywhere on the sheet" (codes: [u8; 4], text: Text) {
+  inserts = codes.map(code => "{Char(code)}a{Char(code)}{text}")
+  book = "#{inserts[0]}\n\"{inserts[1]}\" {inserts[2]}\n*{inserts[3]}"
+  expect sheet_of(book) == plain_sheet(book, none).map(line => "{line}\n").join("")
+  expect sheet_of(book).chars.all(c => c is '\t' | '\n' | ' '..='~' or c >= '\u{a0}')
 }
 
 table Part   | text: Str {

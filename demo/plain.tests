@@ -45,6 +45,17 @@ fn department_of(label: Str) -> Text {
   copy letters[..letters.bytes.find_where(byte => byte is not 'A'..='Z') else letters.size]
 }
 
+fn spelled_out(line: Str) -> Text {
+  var shown = copy line
+  for code in 0..=0x9f {
+    if code == 9 or 0x20 <= code < 0x7f { continue }
+    lead = if code >= 0x80 { `\xc2` } else { "" }
+    shown = shown.replace("{Char(u8(code))}", "{lead}\\x{code.hex(2)}")
+  }
+
+  shown
+}
+
 // The department has to be in capitals.
 pub fn plain_sheet(book: Str, department: Str?) -> List<Text> {
   var lines = List<Text>(), heading: Text? = none, after: Text? = none, then: Text? = none
@@ -67,5 +78,5 @@ pub fn plain_sheet(book: Str, department: Str?) -> List<Text> {
     }
   }
 
-  lines
+  lines.map(text => spelled_out(text))
 }
