@@ -45,6 +45,7 @@
 - A name is read before any escape is undone, so a backslash ends it: `*LX \5` has no number.
 - A department that I type has to be just its letters, so ` LX` has no cue.
 - In `no cue for FOG`, the demo escapes any character that a terminal would act on.
+- The sheet doesn't escape a backslash, so the four characters `\x1b` look just as an ESC does.
 - The demo splits a speech or a direction into words at ASCII white space. So one with none, as in
   Japanese, is shown whole under each of its cues.
 - ASCII white space is a space, tab, line feed, form feed or carriage return. So a line with only a

@@ -210,6 +210,10 @@ a stage direction comes between them, a `then` line has the last five words of t
 A direction is a stretch of one line that's outside dialogue and labels, and has more than ASCII
 white space and ASCII punctuation. So in `@MAUD (sits)`, the `(sits)` is part of a label.
 
+So that a book can't give orders to the terminal, the sheet shows each control character but a tab
+(U+0000 to U+001F and U+007F to U+009F) as `\xhh` for each of its bytes. That's done after trimming
+and choosing the last words. `text_in` leaves them in, so an editor has to deal with them itself.
+
 On standard error it reports the first suspect quotation, an unfinished one, and then every
 numbering problem. It exits with 1 if it reported anything.
 
@@ -307,6 +311,7 @@ Proved, for every book of any length, and whatever the index held before:
 - `numbering_problems` lists every problem, in book order and one to a cue, and nothing else. If it
   lists none, then each cue that follows a numbered one of its department has a higher number.
 - Cues' numbers, however long, compare by their exact decimal value, and then by their letters.
+- The demo's sheet has no control character but tabs and line feeds.
 - A scan always ends, and so does `next_suspect`. No call panics unless it's given an offset, a
   speech's number or a span that's out of range, or a book of the wrong size. Running out of memory
   isn't covered.
@@ -330,7 +335,7 @@ The proofs stop at these, which are only tested:
 - That a project which adds the package can be released under `must not panic`. slow/release.sh
   releases three, of which one makes every call. `stet test --scripts` doesn't run it, so run it by
   hand after changing a claim or a spec function.
-- The demo. demo/main.tests checks its reports and exit codes, and compares its sheet, directions
+- The rest of the demo. demo/main.tests checks its reports and exit codes, and compares its sheet, directions
   included, with a slow reader's. test/cue_sheet.sh checks its sheet and its time on half a megabyte.
 
 To follow the proof of `scan`, start at scanner.stet. masking.stet says what each mask has to hold,

@@ -28,22 +28,39 @@ fn cue_sheet(index: Index, book: Str, department: Str? = none) -> Text {
     if not is_wanted(index, book, cue, department) { continue }
     if index.previous(:scene, before: cue) is some(heading) and scene != heading {
       scene = heading
-      sheet.add("{index.label(heading).text_in(book)}\n")
+      add_line(edit sheet, index.label(heading).text_in(book))
     }
 
     line = "{index.position(cue).line}".pad_start(5)
-    sheet.add("{line}  {index.label(cue).text_in(book)}\n")
+    add_line(edit sheet, "{line}  {index.label(cue).text_in(book)}")
 
     // A cue is never in dialogue, so the quote marks before it are in pairs.
     quotes = index.within(:quote, Span { start: 0, end: cue })
     if quotes.last() is some(closing) and closing >= (scene else 0) {
-      sheet.add("         after \"{endings[quotes.size / 2 - 1]}\"\n")
+      add_line(edit sheet, "         after \"{endings[quotes.size / 2 - 1]}\"")
       direction.advance(index, book, closing, cue)
-      if direction.ending is some(words) { sheet.add("         then {words}\n") }
+      if direction.ending is some(words) { add_line(edit sheet, "         then {words}") }
     }
   }
 
   sheet
+}
+
+// Spells out each control character but a tab, since a terminal would act on it.
+fn add_line(edit sheet: Text, line: Str) {
+  claim if is_safe_to_print(old sheet) { is_safe_to_print(sheet) }
+
+  for c in line.chars {
+    invariant if is_safe_to_print(old sheet) { is_safe_to_print(sheet) }
+
+    if c != '\t' and c is '\u{0}'..='\u{1f}' | '\u{7f}'..='\u{9f}' {
+      for byte in "{c}".bytes { sheet.add("\\x{byte.hex(2)}") }
+    } else {
+      sheet.push_char(c)
+    }
+  }
+
+  sheet.push('\n')
 }
 
 // The last words of the last direction since a speech. Any number of cues may follow one, so this
