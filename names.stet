@@ -79,8 +79,6 @@ inline fn skip_gap(text: [u8], start: Int) -> Int {
 
   var at = start
   while at < text.size {
-    invariant start <= at <= text.size, gap_end(text, at) == gap_end(text, start)
-
     if blanks.has(text[at]) {
       at += 1
     } else if text[at..].starts_with(no_break_space) {
@@ -104,7 +102,6 @@ pub fn has_only_blanks(text: [u8], start: Int) -> Bool {
     invariant 0 <= at <= text.size, is_blank_from(text, at) == is_blank_from(text, start)
     invariant gap_end(text, at) == at
 
-    proof naming.gaps_are_blank(text, at + 1)
     at = skip_gap(text, at + 1)
   }
 

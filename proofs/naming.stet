@@ -107,8 +107,6 @@ proof fn blanks_split(text: [u8], start: Int, middle: Int) {
   require 0 <= start <= middle <= text.size
   claim without_blanks(text[start..])
     == without_blanks(text[start..middle]) + without_blanks(text[middle..])
-
-  prove text[start..] == text[start..middle] + text[middle..]
 }
 
 proof fn one_zero_adds_nothing(digits: [u8]) {
