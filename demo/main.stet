@@ -50,18 +50,29 @@ fn cue_sheet(index: Index, book: Str, department: Str? = none) -> Text {
 fn add_line(edit sheet: Text, line: Str) {
   claim if is_safe_to_print(old sheet) { is_safe_to_print(sheet) }
 
-  for c in line.chars {
-    invariant if is_safe_to_print(old sheet) { is_safe_to_print(sheet) }
+  // Few lines have any, and the others are much quicker to add whole.
+  if line.chars.any(is_control) { sheet.add(spelled_out(line)) } else { sheet.add(line) }
+  sheet.push('\n')
+}
 
-    if c != '\t' and c is '\u{0}'..='\u{1f}' | '\u{7f}'..='\u{9f}' {
-      for byte in "{c}".bytes { sheet.add("\\x{byte.hex(2)}") }
+fn spelled_out(line: Str) -> Text {
+  claim is_safe_to_print(result)
+
+  var shown = ""
+  for c in line.chars {
+    invariant is_safe_to_print(shown)
+
+    if is_control(c) {
+      for byte in "{c}".bytes { shown.add("\\x{byte.hex(2)}") }
     } else {
-      sheet.push_char(c)
+      shown.push_char(c)
     }
   }
 
-  sheet.push('\n')
+  shown
 }
+
+fn is_control(c: Char) -> Bool { c != '\t' and c is '\u{0}'..='\u{1f}' | '\u{7f}'..='\u{9f}' }
 
 // The last words of the last direction since a speech. Any number of cues may follow one, so this
 // keeps its place, and reads each stretch of the book just once.
