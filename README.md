@@ -33,8 +33,8 @@ The limits:
   Otherwise the answer may be wrong, or the call may panic.
 
 ## Cues' names and numbering
-A cue's label is read as it was typed, skipping spaces, tabs and no-break spaces (U+00A0) before each
-of its first two parts:
+A cue's label is read as it was typed, skipping spaces, tabs and no-break spaces (U+00A0) before
+each of its first two parts:
 
 | Part | Is | In `*lx 2.5a slow` |
 |-|-|-|
@@ -332,11 +332,12 @@ The proofs stop at these, which are only tested:
 - The machine code, since the proofs are about the source. test/replay.sh compares the index and its
   suspects with the plain reader's after each of a thousand keystrokes, and test/session.sh checks a
   checksum of all the answers in the editor's session. Both run with and without AVX-512.
-- That a project which adds the package can be released under `must not panic`. slow/release.sh
-  releases three, of which one makes every call. `stet test --scripts` doesn't run it, so run it by
-  hand after changing a claim or a spec function.
-- The rest of the demo. demo/main.tests checks its reports and exit codes, and compares its sheet, directions
-  included, with a slow reader's. test/cue_sheet.sh checks its sheet and its time on half a megabyte.
+- That a project which adds the package can be released under `must not panic` or
+  `must only panic explicitly`. slow/release.sh releases three, of which one makes every call.
+  `stet test --scripts` doesn't run it, so run it by hand after changing a claim or a spec function.
+- The rest of the demo. demo/main.tests checks its reports and exit codes, and compares its sheet,
+  `then` lines included, with a slow reader's. test/cue_sheet.sh checks its sheet and its time on
+  half a megabyte.
 
 To follow the proof of `scan`, start at scanner.stet. masking.stet says what each mask has to hold,
 and proofs/ has the other lemmas.
