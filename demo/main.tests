@@ -309,3 +309,42 @@ test "the work is in proportion to the book and its sheet" (passages: [Passage; 
   smallest_texts = 128 * index.speech_count()  // what a speech takes, however short it is
   expect work <= 30 * (book.size + sheet.size) + smallest_texts
 }
+
+test "a file that can't be read, or no file at all, gets no sheet" with scenarios {
+  scenarios.run(main, autostart: false, () => {
+    expect run_on(concat(["*LX 1 caf", [u8(0xe9)]]))
+      == CommandResult { exit_code: 1, stderr: "error: \"play.book\": it isn't UTF-8 text\n" }
+    expect run_command("lost.book")
+      == CommandResult { exit_code: 1, stderr: "error: \"lost.book\": no such file or folder\n" }
+    expect run_command("")
+      == CommandResult { exit_code: 2, stderr: "usage: cue_sheet BOOK [DEPARTMENT]\n" }
+  })
+}
+
+test "a byte-order mark doesn't hide the first heading" {
+  expect sheet_of("\u{feff}# One\n*LX 1") == "One\n    2  LX 1\n"
+}
+
+test "a quotation in a speech or a label is a speech of its own, with no report" with scenarios {
+  scenarios.run(main, autostart: false, () => {
+    expect run_on(`@A "They call her "Patience" now." *LX 1`)
+      == CommandResult { exit_code: 0, stdout: "    1  LX 1\n         after \"now.\"\n" }
+    expect run_on(`@A "They call her \"Patience\" now." *LX 1`) == CommandResult {
+      exit_code: 0,
+      stdout: "    1  LX 1\n         after \"They call her \"Patience\" now.\"\n",
+    }
+
+    expect run_on("*SQ 1 play \"Rule Britannia\" loud\n*LX 1") == CommandResult {
+      exit_code: 0,
+      stdout: "    1  SQ 1 play\n    2  LX 1\n"
+        + "         after \"Rule Britannia\"\n         then loud\n",
+    }
+  })
+}
+
+test "a second cue under one marker is off its department's sheet, with no report" with scenarios {
+  scenarios.run(main, autostart: false, () => {
+    expect run_on("*SQ 1\n*LX 2 + SQ 2\n*SQ 3", "SQ")
+      == CommandResult { exit_code: 0, stdout: "    1  SQ 1\n    3  SQ 3\n" }
+  })
+}

@@ -1,5 +1,5 @@
 import promptbook { Index }
-import ./books { Piece, Symbol, book_of }
+import ./books { Piece, Symbol, book_of, index_of }
 import ./plain { Reading }
 
 fn scanned(book: [u8]) -> Reading {
@@ -35,6 +35,16 @@ test "one index serves book after book" (books: List<List<Piece>>) {
     expect plain.as_reading(index, ending) == plain.read_book(book)
     expect index.book_size == book.size
   }
+}
+
+test "a copy of an index keeps its book when the original moves on" {
+  book = "*LX 1\n*LX 2"
+  var index = index_of(book)
+  earlier = copy index
+  _ = index.scan(`@A "Go`)
+  expect index.offsets(:cue).is_empty()
+  expect earlier.offsets(:cue) == [0, 6]
+  expect earlier.find_cue(book, "LX 2") == 6
 }
 
 test "any four symbols may meet at a block's edge" {
