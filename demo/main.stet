@@ -3,13 +3,9 @@
 // numbers. Given a department, it leaves out the cues of the others.
 
 import io
-import promptbook { Ending, Index, Marker, Problem, Span }
-
-// Every cue is wanted if no department was asked for.
-fn is_wanted(index: Index, book: Str, offset: Int, department: Str?) -> Bool {
-  asked = department else return true
-  index.cue_at(book, offset)?.department is some(own) and own.equals_no_case_ascii(asked)
-}
+import promptbook { Index, Marker, Span }
+import ./departments { is_wanted }
+import ./reports { reports_on }
 
 // True if the only control characters are tabs and line feeds.
 spec fn is_safe_to_print(text: Str) -> Bool {
@@ -106,45 +102,6 @@ fn last_words(text: Str) -> Text {
   if words.size > 5 { "... {ending}" } else { ending }
 }
 
-// Returns true if there was anything to report.
-fn report_quotations(edit index: Index, book: Str, ending: Ending) -> Bool {
-  // Those after the first usually come from the same slip.
-  suspect = index.next_suspect(book, from: 0)
-  if suspect is some(first) {
-    at = index.position(first.opened_at)
-    hidden = index.position(first.marker_at)
-    Log.line(
-      "the quotation at line {at.line}, column {at.column} hides a marker on line {hidden.line}"
-    )
-  }
-
-  if ending is :unfinished_quotation(opened_at) {
-    at = index.position(opened_at)
-    Log.line("the quotation at line {at.line}, column {at.column} is never closed")
-  }
-
-  suspect is not none or ending is not :complete
-}
-
-// Returns a cue's department, and then its number if it has one.
-fn name_of(index: Index, book: Str, offset: Int) -> Text {
-  cue = index.cue_at(book, offset) else panic("a problem is about cues")
-  department = cue.department else panic("a cue with no department has no problem")
-  if cue.number is some(number) { "{department} {number}" } else { department }
-}
-
-fn describe(index: Index, book: Str, problem: Problem) -> Text {
-  name = name_of(index, book, problem.cue_at)
-  fault = match problem.fault {
-    :unnumbered => "this {name} cue has no number"
-    :repeated(first) => "{name} repeats line {index.position(first).line}"
-    :out_of_order(previous) =>
-      "{name} comes after {name_of(index, book, previous)} on line {index.position(previous).line}"
-  }
-
-  "line {index.position(problem.cue_at).line}: {fault}"
-}
-
 fn main() -> u8 {
   args = Env.args()
   if not 1 <= args.size <= 2 { return io.report(2, "usage: cue_sheet BOOK [DEPARTMENT]") }
@@ -154,16 +111,9 @@ fn main() -> u8 {
   var index = Index.new()
   ending = index.scan(book)
   io.write_stdout(cue_sheet(index, book, department))
-  has_slip = report_quotations(edit index, book, ending)
-
-  var reports = index.numbering_problems(book)
-    .filter(problem => is_wanted(index, book, problem.cue_at, department))
-    .map(problem => describe(index, book, problem))
-  if department is some(asked) and index.next_cue(book, asked, from: 0) is none {
-    reports.push("no cue for {asked}")
-  }
 
   // These don't go through Log, which would quote a name and cut a long one short.
+  reports = reports_on(edit index, book, ending, department)
   for report in reports { io.print_error(report) }
-  if has_slip or not reports.is_empty() { 1 } else { 0 }
+  if reports.is_empty() { 0 } else { 1 }
 }
