@@ -1,15 +1,14 @@
 // Reads the department and the number that a cue's label begins with.
 //
-// A name is only ever blanks, letters, digits and a point, and none of those ends a label. So it's
+// A name is only ever gaps, letters, digits and a point, and none of those ends a label. So it's
 // read straight from the book, with no search for where the label ends.
 
+import ./byte_sets { ascii_gap, line_ending, no_break_space }
 import ./naming {
   Reading, Value, capitals, gap_end, is_blank_from, reading, run_end, without_leading_zeros,
   without_trailing_zeros,
 }
 
-const blanks = ascii_set(" \t")
-const no_break_space = "\u{a0}"
 const letters = ascii_set_where(byte => byte.is_letter())
 const digits = ascii_set("0123456789")
 
@@ -79,7 +78,7 @@ inline fn skip_gap(text: [u8], start: Int) -> Int {
 
   var at = start
   while at < text.size {
-    if blanks.has(text[at]) {
+    if ascii_gap.has(text[at]) {
       at += 1
     } else if text[at..].starts_with(no_break_space) {
       at += no_break_space.size
@@ -91,14 +90,13 @@ inline fn skip_gap(text: [u8], start: Int) -> Int {
   at
 }
 
-// True if there are only gaps and line endings from `start` on.
-pub fn has_only_blanks(text: [u8], start: Int) -> Bool {
+pub fn has_only_gaps_and_line_endings(text: [u8], start: Int) -> Bool {
   require 0 <= start <= text.size
   claim result == is_blank_from(text, start)
 
   var at = skip_gap(text, start)
   proof naming.gaps_are_blank(text, start)
-  while at < text.size and text[at] is '\r' | '\n' {
+  while at < text.size and line_ending.has(text[at]) {
     invariant 0 <= at <= text.size, is_blank_from(text, at) == is_blank_from(text, start)
     invariant gap_end(text, at) == at
 

@@ -7,6 +7,9 @@ part proofs/naming
 
 import ./markup { is_byte, is_marker }
 
+// A `blank` here is a byte of a gap: a space or a tab. `is_blank_from` and `without_blanks` are
+// about what's typed as a name, and also take in no-break spaces and line endings. None of these
+// has to do with markup.stet's blank lines.
 pub type Class = blank | letter | digit
 
 pub spec fn is_a(text: [u8], at: Int, class: Class) -> Bool {

@@ -13,6 +13,7 @@ must not panic
 
 part proofs/promptbook
 
+import ./byte_sets
 import ./escapes
 import ./markup {
   hides_marker, leads_line, is_marker, is_open, is_open_since, is_rising, is_speech, offsets_before,
@@ -202,18 +203,15 @@ pub fn Index.line(self, book: [u8], number: Int) -> Line? {
   Line { span, tag: @tag(book, span) }
 }
 
-const indent = ascii_set(" \t")
-const blanks = ascii_set(" \t\r")
-
 fn Index.tag(self, book: [u8], line: Span) -> Tag {
   require book.size == @book_size, 0 <= line.start <= line.end <= book.size
   proved require markup.is_line_start(@book, line.start, of: line.end)
   claim if book == @book { result == markup.tag_of(book, line.start, line.end) }
   claim if book == @book and is_open(book, line.start) { result is :plain | :blank }
 
-  first = book[..line.end].skip(line.start, indent)
+  first = book[..line.end].skip(line.start, byte_sets.indent)
   proof markup.indent_is_ignored(book, line.start, first, line.end)
-  if book[..line.end].skip(first, blanks) == line.end { return :blank }
+  if book[..line.end].skip(first, byte_sets.blank_line) == line.end { return :blank }
 
   // A spoken line is never a scene, a speaker or a cue, whatever it begins with.
   match book[first] {
@@ -436,7 +434,8 @@ pub fn Index.previous_cue(self, book: [u8], department: [u8], before: Int) -> In
 }
 
 // Returns the first cue that has the department and the number of `name`, such as "lx 2.5". That's
-// read as a label is, and finds none if it has no number, or has more than blanks after its number.
+// read as a label is. It finds none if it has no number, or if its number is followed by anything
+// but spaces, tabs, no-break spaces, carriage returns and line feeds.
 pub fn Index.find_cue(self, book: [u8], name: [u8]) -> Int? {
   require book.size == @book_size
   claim if book == @book and result is some(found) { is_named(book, found, reading(name, 0)) }
@@ -448,7 +447,7 @@ pub fn Index.find_cue(self, book: [u8], name: [u8]) -> Int? {
   }
 
   typed = read_name(name, 0)
-  if not names.has_only_blanks(name, start: typed.end) { return none }
+  if not names.has_only_gaps_and_line_endings(name, start: typed.end) { return none }
   wanted = try typed.key()
   for n, cue in @offsets(:cue) {
     invariant every passed in 0..n { not is_named(book, @offsets(:cue)[passed], reading(name, 0)) }

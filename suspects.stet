@@ -1,17 +1,17 @@
 // Looks in a quotation for a line that was probably meant as a scene, a speaker or a cue.
 
+import ./byte_sets { indent, marker_symbols }
 import ./markup { follows_indent, leads_line }
 
-const markers = ascii_set("#@*")
-
 // These are tables because a set's `has` branches on whether the byte is ASCII.
-const is_marker: List<Bool> = List.filled_by(256, byte => markers.has(u8(byte)))
-const is_blank: List<Bool> = List.filled_by(256, byte => u8(byte) is ' ' | '\t')
+const is_marker_symbol: List<Bool> = List.filled_by(256, byte => marker_symbols.has(u8(byte)))
+const is_indent_byte: List<Bool> = List.filled_by(256, byte => indent.has(u8(byte)))
 
 // Below this size, a vector search of a speech takes longer than it saves.
 const shortest_searched = 16
 
-// Returns the first marker from `start` to `end` that has only blanks between it and a line feed.
+// Returns the first marker from `start` to `end` that has only an indent between it and a line
+// feed.
 pub inline fn first_hidden_marker(book: [u8], start: Int, end: Int) -> Int? {
   require 0 <= start <= end <= book.size
   claim if result is some(found) { start <= found < end and leads_line(book, found) }
@@ -20,7 +20,9 @@ pub inline fn first_hidden_marker(book: [u8], start: Int, end: Int) -> Int? {
   }
 
   // Most speeches have no marker at all.
-  if end - start >= shortest_searched and book[start..end].find_in(markers) is none { return none }
+  if end - start >= shortest_searched and book[start..end].find_in(marker_symbols) is none {
+    return none
+  }
 
   // This uses & and |, and not `and` and `or`, so that it only branches when it has found one.
   var is_indent = false
@@ -31,8 +33,8 @@ pub inline fn first_hidden_marker(book: [u8], start: Int, end: Int) -> Int? {
         and every passed in start..at { not leads_line(book, passed) }
     }
 
-    if is_indent & is_marker[book[at]] { return at }
-    is_indent = (book[at] == '\n') | (is_indent & is_blank[book[at]])
+    if is_indent & is_marker_symbol[book[at]] { return at }
+    is_indent = (book[at] == '\n') | (is_indent & is_indent_byte[book[at]])
   }
 
   none
