@@ -11,13 +11,14 @@ pub module
 // A panic would cost the editor whatever has been typed since it last saved.
 must not panic
 
-part proofs/promptbook
+// This file is the list of calls. Their workings are in these parts, and in the modules below.
+part suspects, tags, proofs/promptbook
 
-import ./byte_sets
+import ./byte_sets { blank_line, indent, marker_symbols }
 import ./escapes
 import ./markup {
-  hides_marker, leads_line, is_marker, is_open, is_open_since, is_rising, is_speech, offsets_before,
-  speeches_before,
+  follows_indent, hides_marker, leads_line, is_marker, is_open, is_open_since, is_rising, is_speech,
+  offsets_before, speeches_before,
 }
 import ./names { read_name }
 import ./naming {
@@ -25,7 +26,6 @@ import ./naming {
 }
 import ./numbering
 import ./scanner { Scanner }
-import ./suspects
 
 pub type Marker = markup.Marker
 pub type Tag = markup.Tag
@@ -203,26 +203,6 @@ pub fn Index.line(self, book: [u8], number: Int) -> Line? {
   Line { span, tag: @tag(book, span) }
 }
 
-fn Index.tag(self, book: [u8], line: Span) -> Tag {
-  require book.size == @book_size, 0 <= line.start <= line.end <= book.size
-  proved require markup.is_line_start(@book, line.start, of: line.end)
-  claim if book == @book { result == markup.tag_of(book, line.start, line.end) }
-  claim if book == @book and is_open(book, line.start) { result is :plain | :blank }
-
-  first = book[..line.end].skip(line.start, byte_sets.indent)
-  proof markup.indent_is_ignored(book, line.start, first, line.end)
-  if book[..line.end].skip(first, byte_sets.blank_line) == line.end { return :blank }
-
-  // A spoken line is never a scene, a speaker or a cue, whatever it begins with.
-  match book[first] {
-    '#' | '@' | '*' if @speech_at(first) is not none => :plain
-    '#' => :scene
-    '@' => :speaker
-    '*' => :cue
-    else => :plain
-  }
-}
-
 // Counts the quotations, including one that's unfinished.
 pub fn Index.speech_count(self) -> Size {
   claim result == speeches_before(@book, @book_size)
@@ -299,7 +279,7 @@ pub fn Index.next_suspect(edit self, book: [u8], from: Int) -> Suspect? {
     invariant if book == @book { are_clear(book, first, number) }
 
     words = @speech(number)
-    if suspects.first_hidden_marker(book, words.start, words.end) is some(marker_at) {
+    if first_hidden_marker(book, words.start, words.end) is some(marker_at) {
       proof if book == @book { first_is_found(book, from, first, number, marker_at) }
       @last_suspect = number
       return Suspect { opened_at: words.start - 1, marker_at }
@@ -308,18 +288,6 @@ pub fn Index.next_suspect(edit self, book: [u8], from: Int) -> Suspect? {
 
   proof if book == @book { none_is_left(book, from, first) }
   none
-}
-
-// Returns the number of the first quotation that opens at or after `from`. Half a megabyte can hold
-// 131,072 suspects, and a binary search for each would take 9 ms, so this first tries the quotation
-// after the last suspect.
-inline fn Index.first_speech_from(self, from: Int) -> Size {
-  claim result == (count_before(@offsets(:quote), from) + 1) / 2
-
-  quotes = @offsets(:quote)
-  last = 2 * @last_suspect
-  if last + 2 < quotes.size and quotes[last] < from <= quotes[last + 2] { return @last_suspect + 1 }
-  count_before(quotes, from).ceil_div(2)
 }
 
 // Returns what's written after the scene, speaker or cue marker at `offset`, up to the next marker

@@ -1,7 +1,19 @@
-// Looks in a quotation for a line that was probably meant as a scene, a speaker or a cue.
+// The workings of `Index.next_suspect`: which quotation to start at, and how to look in one for a
+// line that was probably meant as a scene, a speaker or a cue.
 
-import ./byte_sets { indent, marker_symbols }
-import ./markup { follows_indent, leads_line }
+part of promptbook
+
+// Returns the number of the first quotation that opens at or after `from`. Half a megabyte can hold
+// 131,072 suspects, and a binary search for each would take 9 ms, so this first tries the quotation
+// after the last suspect.
+inline fn Index.first_speech_from(self, from: Int) -> Size {
+  claim result == (count_before(@offsets(:quote), from) + 1) / 2
+
+  quotes = @offsets(:quote)
+  last = 2 * @last_suspect
+  if last + 2 < quotes.size and quotes[last] < from <= quotes[last + 2] { return @last_suspect + 1 }
+  count_before(quotes, from).ceil_div(2)
+}
 
 // These are tables because a set's `has` branches on whether the byte is ASCII.
 const is_marker_symbol: List<Bool> = List.filled_by(256, byte => marker_symbols.has(u8(byte)))
@@ -12,7 +24,7 @@ const shortest_searched = 16
 
 // Returns the first marker from `start` to `end` that has only an indent between it and a line
 // feed.
-pub inline fn first_hidden_marker(book: [u8], start: Int, end: Int) -> Int? {
+inline fn first_hidden_marker(book: [u8], start: Int, end: Int) -> Int? {
   require 0 <= start <= end <= book.size
   claim if result is some(found) { start <= found < end and leads_line(book, found) }
   claim if not follows_indent(book, start) {
