@@ -77,10 +77,12 @@ pub fn Index.new() -> Index {
 pub fn Index.scan(edit self, book: [u8]) -> Ending {
   claim terminates
 
-  // The index is the one that reading a byte at a time gives, whatever it held before.
+  // The size looks spare, since Index's own claim implies it. But an importer's release needs it
+  // here, to meet each query's `require`. Only slow/release.sh notices if it's gone.
   claim @book == book, @book_size == book.size
+
+  // The index is the one that reading a byte at a time gives, whatever it held before.
   claim every marker: Marker { @offsets(marker) == offsets_before(book, book.size, marker) }
-  claim every marker: Marker { @offsets(marker).is_sorted() }
 
   // No scene, speaker or cue comes between an opening quote mark and its closing one.
   claim every marker in [Marker.scene, :speaker, :cue] {
@@ -290,8 +292,9 @@ pub fn Index.next_suspect(edit self, book: [u8], from: Int) -> Suspect? {
   none
 }
 
-// Returns what's written after the scene, speaker or cue marker at `offset`, up to the next marker
-// of any kind or the end of the line.
+// Returns what's written after the byte at `offset`, up to the next marker of any kind or the end
+// of the book. After a scene's, a speaker's or a cue's marker, that's its label. After a closing
+// quote mark or a line break outside dialogue, it's a stage direction, which may be empty.
 pub fn Index.label(self, offset: Int) -> Span {
   require 0 <= offset < @book_size
   claim result.start == offset + 1, result.start <= result.end <= @book_size
@@ -312,6 +315,16 @@ pub fn Index.label(self, offset: Int) -> Span {
   }
 
   Span { start: offset + 1, end }
+}
+
+// Returns a label or a speech as it should be shown, with its ends trimmed. A backslash is dropped
+// only where it escapes a marker, a quote mark or a backslash in the span.
+// `book` should be what was scanned. Bytes that aren't UTF-8 are shown as U+FFFD.
+pub fn Span.text_in(self, book: [u8]) -> Text {
+  require 0 <= @start <= @end <= book.size
+  claim result == markup.shown_bytes(book, @start, @end).utf8_lossy().trim()
+
+  escapes.undone(book, @start, @end).utf8_lossy().trim()
 }
 
 // Returns the parts of the cue whose marker is at `offset`, or none if no cue's is. Here and in the
@@ -335,11 +348,6 @@ pub fn Index.cue_at(self, book: [u8], offset: Int) -> Cue? {
     number: name.number_text(),
     description: Span { start: name.end, end: @label(offset).end },
   }
-}
-
-// True if this is none for a part that's missing, and otherwise has the part's bytes.
-spec fn holds(text: Text?, part: [u8]) -> Bool {
-  if text is some(given) { part.size > 0 and given.bytes == part } else { part.size == 0 }
 }
 
 // Returns each department once, in capitals, in the order of their first cues.
@@ -459,20 +467,16 @@ pub fn Index.numbering_problems(self, book: [u8]) -> List<Problem> {
   found
 }
 
-// Returns a label or a speech as it should be shown, with its ends trimmed. A backslash is dropped
-// only where it escapes a marker, a quote mark or a backslash in the span.
-// `book` should be what was scanned. Bytes that aren't UTF-8 are shown as U+FFFD.
-pub fn Span.text_in(self, book: [u8]) -> Text {
-  require 0 <= @start <= @end <= book.size
-  claim result == markup.shown_bytes(book, @start, @end).utf8_lossy().trim()
-
-  escapes.undone(book, @start, @end).utf8_lossy().trim()
-}
-
+// Counts the offsets that are less than `offset`.
 fn count_before(sorted: [Int], offset: Int) -> Size {
   proved require is_rising(sorted)
   claim result <= sorted.size
   claim every n in 0..sorted.size { (sorted[n] < offset) == (n < result) }
 
   sorted.partition_point(at => at < offset)
+}
+
+// True if this is none for a part that's missing, and otherwise has the part's bytes.
+spec fn holds(text: Text?, part: [u8]) -> Bool {
+  if text is some(given) { part.size > 0 and given.bytes == part } else { part.size == 0 }
 }
