@@ -238,7 +238,7 @@ joins the two. Every scan reads the whole book, on one core.
 To time an editor's session of 50,000 keystrokes, and then some harder books:
 
     stet build bench/session.stet -o tmp/session && tmp/session
-    stet build bench/main.stet -o tmp/replay && tmp/replay
+    stet build bench/replay.stet -o tmp/replay && tmp/replay
 
 These are for 512 KiB, on a 2.6 GHz Intel Xeon:
 

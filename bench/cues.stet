@@ -4,8 +4,8 @@
 import io
 import promptbook { Index }
 import random
+import ./timing { book_size, fastest_of }
 
-const book_size = 512 * 1024
 const play_time_allowed = 5ms
 const time_allowed = 100ms
 
@@ -163,16 +163,14 @@ fn main() -> u8 {
   for trial in trials() {
     var line = "{trial.name}, {trial.book.size} bytes:"
     for question in Question.all {
-      // A busy machine only ever adds time, so the fastest run is the one that's judged.
-      var fastest = 1h
-      for _ in 0..trial.runs {
-        start = Clock.monotonic()
+      var counts = List<Int>()
+      fastest = fastest_of(trial.runs, () => {
         _ = index.scan(trial.book)
-        count = ask(index, trial, question)
-        fastest = min(fastest, Clock.monotonic() - start)
-        if not trial.is_right(question, count) {
-          return io.report(1, "{trial.name}: {question.name} gave {count}")
-        }
+        counts.push(ask(index, trial, question))
+      })
+
+      if counts.first_where(count => not trial.is_right(question, count)) is some(count) {
+        return io.report(1, "{trial.name}: {question.name} gave {count}")
       }
 
       line.add(" {question.name} {fastest.micros()} us")

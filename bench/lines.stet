@@ -5,8 +5,8 @@ import io
 import promptbook { Index, Tag }
 import random
 import ./plays
+import ./timing { book_size, fastest_of }
 
-const book_size = 512 * 1024
 const play_time_allowed = 3ms
 const time_allowed = 50ms
 const runs = 50
@@ -49,13 +49,8 @@ fn main() -> u8 {
   for trial in trials() {
     _ = index.scan(trial.book)
 
-    // A busy machine only ever adds time, so the fastest run is the one that's judged.
-    var fastest = 1h, size = 0, tags = List<Int>()
-    for _ in 0..runs {
-      start = Clock.monotonic()
-      (size, tags) = ask(index, trial.book)
-      fastest = min(fastest, Clock.monotonic() - start)
-    }
+    var size = 0, tags = List<Int>()
+    fastest = fastest_of(runs, () => { (size, tags) = ask(index, trial.book) })
 
     counts = Tag.all.map(tag => "{tag.name} {tags[Int(tag)]}").join(", ")
     Console.print("{trial.name}: {fastest.micros()} us for {tags.sum()} lines ({counts})")

@@ -5,8 +5,8 @@ import io
 import promptbook { Ending, Index, Marker, Span }
 import random
 import ./plays { Typist }
+import ./timing { book_size }
 
-const book_size = 512 * 1024
 const screen_lines = 60
 
 type Checksum { value: u64 = 0 }

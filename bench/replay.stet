@@ -6,8 +6,8 @@ import io
 import promptbook { Index, Suspect }
 import random { Rng }
 import ../tests/plain
+import ./timing { book_size }
 
-const book_size = 512 * 1024
 const keystrokes = 1000
 const time_allowed = 3ms  // for the median scan
 
