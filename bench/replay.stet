@@ -1,11 +1,12 @@
-// Replays a thousand keystrokes on a made-up book of half a megabyte, and then scans the books that
-// should be hardest. Every index and its suspects are compared with the plain reader's. Exits with
-// 1 if one differs, or if scanning or stepping through the suspects is too slow to type with.
+// Replays a thousand keystrokes on an awkward play of half a megabyte, and then scans the books
+// that should be hardest. Every index and its suspects are compared with the plain reader's. Exits
+// with 1 if one differs, or if scanning or stepping through the suspects is too slow to type with.
 
 import io
 import promptbook { Index, Suspect }
 import random { Rng }
 import ../tests/plain
+import ./plays { Typist }
 import ./timing { book_size }
 
 const keystrokes = 1000
@@ -14,42 +15,6 @@ const time_allowed = 3ms  // for the median scan
 // For the fastest scan that's followed by stepping through all the suspects. A busy machine can
 // double the median, and a limit that allowed for that would let a search for each suspect pass.
 const time_allowed_with_suspects = 5ms
-
-const names: List<Text> = ["MAUD", "TOBIAS", "THE HARBOURMASTER", "GULL"]
-const departments: List<Text> = ["LX", "SQ", "FLY"]
-
-const words: List<Text> = [
-  "the",
-  "lamp",
-  "is",
-  "out",
-  "tonight,",
-  "ship",
-  "café",
-  "*never*",
-  `\"ahoy\"`,
-  "no.\n ",
-  `\\`,
-]
-
-fn pick(edit rng: Rng, choices: [Text]) -> Text { choices[rng.below(choices.size)] }
-
-fn made_up_passage(edit rng: Rng) -> Text {
-  var text = ""
-  if rng.chance(0.01) { text.add("# Scene {rng.below(100)}\n") }
-  if rng.chance(0.25) {
-    text.add("*{pick(edit rng, departments)} {rng.below(999)} \\@ 50%\n")
-  }
-
-  speech = List.filled_by(1 + rng.below(25), _ => pick(edit rng, words)).join(" ")
-  text + "@{pick(edit rng, names)} \"{speech}\"\n"
-}
-
-fn made_up_book(edit rng: Rng) -> List<u8> {
-  var book = List<u8>()
-  while book.size < book_size { book.extend(made_up_passage(edit rng)) }
-  book
-}
 
 type Trial {
   name: Text,
@@ -87,24 +52,11 @@ fn Trial.step_through_suspects(edit self, book: [u8]) {
 
 fn median(times: [Duration]) -> Duration { times.sorted()[times.size / 2] }
 
-// Types passages at random places, a byte at a time, with a backspace now and then.
 fn typing(edit rng: Rng) -> Trial {
-  var trial = Trial { name: "typing" }, book = made_up_book(edit rng)
-  var cursor = 0, to_type = List<u8>()
+  var trial = Trial { name: "typing" }, typist = Typist.new(:awkward)
+  var book = plays.made_up_book(edit rng, book_size, :awkward)
   for _ in 0..keystrokes {
-    if to_type.is_empty() {
-      cursor = rng.below(book.size + 1)
-      to_type = made_up_passage(edit rng).bytes.reversed()
-    }
-
-    if cursor > 0 and rng.chance(0.1) {
-      cursor -= 1
-      to_type.push(book.remove(cursor))
-    } else if to_type.pop() is some(key) {
-      book.insert(cursor, key)
-      cursor += 1
-    }
-
+    typist.press_key(edit rng, edit book, trial.index)
     trial.scan(book)
   }
 
