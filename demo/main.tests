@@ -1,5 +1,6 @@
 import sim
 import server/scenarios { CommandResult, run_command, write_file }
+import ../tests/books { lighthouse }
 import ./plain { plain_sheet }
 
 fn sheet_of(book: Str, department: Str? = none) -> Text {
@@ -27,8 +28,6 @@ test "each cue follows the latest speech that has ended" {
   expect sheet_of(`*0 "a" *1 *2 "b" "c" *3 "d`).lines().map(line => copy line.trim())
     == ["1  0", "1  1", `after "a"`, "1  2", `after "a"`, "1  3", `after "c"`]
 }
-
-const lighthouse: [u8] = embed "lighthouse.book"
 
 test "with no department, the sheet has every cue" {
   expect sheet_of(lighthouse.utf8_lossy()).lines() == [

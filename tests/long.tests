@@ -3,8 +3,7 @@
 import promptbook { Index }
 import random
 import sim
-import ./books { Symbol }
-import ./plain
+import ./books { Symbol, checked_scan }
 
 const group = 512
 const chunk = 8 * group
@@ -25,16 +24,11 @@ fn long_book(stretches: [Stretch], seed: u32) -> List<u8> {
   book
 }
 
-fn expect_plain(edit index: Index, book: [u8]) {
-  ending = index.scan(book)
-  expect plain.as_reading(index, ending) == plain.read_book(book)
-}
-
 test "long books are indexed as the plain reader does" (stretches: [Stretch; 4], seed: u32) {
   var index = Index.new()
   book = concat([" ".repeat(chunk), long_book(stretches, seed)])
-  expect_plain(edit index, book)
-  expect_plain(edit index, book.reversed())
+  _ = checked_scan(edit index, book)
+  _ = checked_scan(edit index, book.reversed())
 }
 
 test "a long book may end anywhere in a chunk" {
@@ -42,18 +36,18 @@ test "a long book may end anywhere in a chunk" {
   whole = "#a\n@b \"*c\\\"\n\" *d \\* and so on, for a while\n".repeat(500)
   groups = each(8, 9, 10, 11, 15, 16, 17, 18, 19, 33, 34)
   for extra in [1, 0, -1] {
-    expect_plain(edit index, whole.bytes[..groups * group + extra])
+    _ = checked_scan(edit index, whole.bytes[..groups * group + extra])
   }
 }
 
 test "a long book may be all one symbol" {
   var index = Index.new()
-  expect_plain(edit index, each(Symbol.all).text.repeat(long) + `"*`)
+  _ = checked_scan(edit index, each(Symbol.all).text.repeat(long) + `"*`)
 }
 
 test "every byte value is indexed in a long book as the plain reader does" {
   var index = Index.new()
-  expect_plain(edit index, List.filled_by(long, at => u8(at % 257 % 256)))
+  _ = checked_scan(edit index, List.filled_by(long, at => u8(at % 257 % 256)))
 }
 
 test "a run of backslashes may cross a group, a chunk, or the end of the last chunk" {
@@ -61,7 +55,7 @@ test "a run of backslashes may cross a group, a chunk, or the end of the last ch
   edge = each(group, chunk, 2 * chunk, long - 2 * group, long - group, long)
   for run in [1, 2, 65, 66, 600, 601] {
     before = " ".repeat(max(edge - run, 0)) + `\`.repeat(run)
-    expect_plain(edit index, (before + `"*"*`).pad_end(long + 9, '*'))
+    _ = checked_scan(edit index, (before + `"*"*`).pad_end(long + 9, '*'))
   }
 }
 

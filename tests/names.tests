@@ -1,4 +1,4 @@
-import ./books { index_of }
+import ./books { index_of, mixed }
 
 // Returns the department, number and shown description of a book's first cue.
 fn parts_of(book: [u8]) -> (Text?, Text?, Text) {
@@ -26,8 +26,6 @@ test parts_of {
   `*LX 6" spot`           => ("LX", "6", "")
   "*LX*5"                 => ("LX", none, "")
 }
-
-const mixed = "*LX 1\n*SQ 1\n@A \"*LX 2\" *lx dim\n*LXQ 2\n*LX 2.5\n"
 
 test "only a cue's own offset has parts" {
   index = index_of(mixed)

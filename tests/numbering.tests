@@ -1,7 +1,5 @@
 import promptbook { Fault, Index, Problem }
-import ./books { index_of }
-
-const lighthouse: [u8] = embed "../demo/lighthouse.book"
+import ./books { index_of, lighthouse, mixed }
 
 fn problems_of(book: [u8]) -> List<(Int, Fault)> {
   index_of(book).numbering_problems(book).map(problem => (problem.cue_at, problem.fault))
@@ -9,8 +7,6 @@ fn problems_of(book: [u8]) -> List<(Int, Fault)> {
 
 const in_order =
   "*LX 2 *LX 2A *LX 2aa *LX 2B *LX 2.10 *LX 2.5 *LX 10 *SQ 1 *Blackout *Blackout *7 *7"
-
-const mixed = "*LX 1\n*SQ 1\n@A \"*LX 2\" *lx dim\n*LXQ 2\n*LX 2.5\n"
 
 test problems_of {
   in_order         => []

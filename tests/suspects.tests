@@ -1,8 +1,6 @@
 import promptbook { Index, Suspect }
-import ./books { index_of }
+import ./books { index_of, lighthouse }
 import ./plain
-
-const lighthouse: [u8] = embed "../demo/lighthouse.book"
 
 fn step_through(edit index: Index, book: [u8]) -> List<Suspect> {
   var found = List<Suspect>(), from = 0

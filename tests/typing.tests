@@ -2,17 +2,8 @@
 
 import promptbook { Index }
 import random
-import sim
 import ../bench/plays { Typist }
-import ./plain
-
-// Scans the book, checks its index, and returns true if the scan asked for memory.
-fn scan_allocates(edit index: Index, book: [u8]) -> Bool {
-  var ending = promptbook.Ending.complete
-  allocated = sim.bytes_allocated(() => { ending = index.scan(book) })
-  expect plain.as_reading(index, ending) == plain.read_book(book)
-  allocated > 0
-}
+import ./books { checked_scan }
 
 // Opens a play of about `size` bytes, and returns how many of 400 keystrokes then allocate.
 fn allocating_keystrokes(edit index: Index, size: Int) -> Int {
@@ -21,7 +12,7 @@ fn allocating_keystrokes(edit index: Index, size: Int) -> Int {
   _ = index.scan(book)
   for _ in 0..400 {
     typist.press_key(edit rng, edit book, index)
-    if scan_allocates(edit index, book) { count += 1 }
+    if checked_scan(edit index, book).allocated > 0 { count += 1 }
   }
 
   count
@@ -42,13 +33,13 @@ test "holding a marker's key down doubles its buffer, and deleting them all allo
   _ = index.scan(book)
   for _ in 0..300 {
     book.insert(0, key)
-    if scan_allocates(edit index, book) { count += 1 }
+    if checked_scan(edit index, book).allocated > 0 { count += 1 }
   }
 
   expect count <= 3
   for _ in 0..300 {
     _ = book.remove(0)
-    expect not scan_allocates(edit index, book)
+    expect checked_scan(edit index, book).allocated == 0
   }
 }
 
@@ -56,14 +47,14 @@ test "cutting the whole book and pasting it back allocates nothing" {
   var rng = random.new(1), index = Index.new()
   book = plays.made_up_book(edit rng, each(3000, 50_000))
   _ = index.scan(book)
-  expect not scan_allocates(edit index, "")
-  expect not scan_allocates(edit index, book)
+  expect checked_scan(edit index, "").allocated == 0
+  expect checked_scan(edit index, book).allocated == 0
 }
 
 test "cutting a book that was written here and pasting it back allocates nothing" {
   var rng = random.new(1), index = Index.new()
   book = plays.made_up_book(edit rng, 13_000)
   for size in 1000..=13_000 by 1000 { _ = index.scan(book[..size]) }
-  expect not scan_allocates(edit index, "")
-  expect not scan_allocates(edit index, book[..13_000])
+  expect checked_scan(edit index, "").allocated == 0
+  expect checked_scan(edit index, book[..13_000]).allocated == 0
 }
