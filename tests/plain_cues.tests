@@ -1,11 +1,11 @@
-// A slow reader of cues' names and their numbering. It's written from the ticket's words, and has
-// to stay apart from the package's, so that one slip can't change both.
+// A slow reader of cues' names and their numbering, for cues.tests to compare the package with.
+// It's written from "Cues' names and numbering" in README.md, and has to stay apart from the
+// package's code and from naming.stet, so that one slip can't change both.
 
-import promptbook { Fault, Index, Problem }
-import ./books { index_of }
+import promptbook { Fault, Index }
 
-data PlainName { department: Text, number: Text, rest: List<u8> }
-data PlainCue { at: Int, name: PlainName }
+pub data PlainName { department: Text, number: Text, rest: List<u8> }
+pub data PlainCue { at: Int, name: PlainName }
 
 // Moves as many bytes as it can off the front of `rest`.
 fn take_run(edit rest: List<u8>, fits: fn(u8) -> Bool) -> Text {
@@ -21,7 +21,7 @@ fn take_gap(edit rest: List<u8>) {
   }
 }
 
-fn plain_name(label: [u8]) -> PlainName {
+pub fn plain_name(label: [u8]) -> PlainName {
   var rest = copy label, number = ""
   take_gap(edit rest)
   department = take_run(edit rest, byte => byte is 'a'..='z' | 'A'..='Z').upper_ascii()
@@ -39,7 +39,7 @@ fn plain_name(label: [u8]) -> PlainName {
   PlainName { department, number, rest }
 }
 
-fn plain_cues(index: Index, book: [u8]) -> List<PlainCue> {
+pub fn plain_cues(index: Index, book: [u8]) -> List<PlainCue> {
   index.offsets(:cue)
     .map(at => PlainCue { at, name: plain_name(book[at + 1..index.label(at).end]) })
 }
@@ -64,7 +64,7 @@ fn PlainName.is_same(self, other: PlainName) -> Bool {
     and not other.is_below(self)
 }
 
-fn plain_fault(cues: [PlainCue], cue: PlainCue) -> Fault? {
+pub fn plain_fault(cues: [PlainCue], cue: PlainCue) -> Fault? {
   numbered =
     cues.filter(other => other.name.department == cue.name.department and other.name.number != "")
   if cue.name.number == "" {
@@ -80,129 +80,11 @@ fn plain_fault(cues: [PlainCue], cue: PlainCue) -> Fault? {
   if cue.name.is_below(previous.name) { :out_of_order(previous.at) } else { none }
 }
 
-fn plain_find(cues: [PlainCue], typed: [u8]) -> Int? {
+pub fn plain_find(cues: [PlainCue], typed: [u8]) -> Int? {
   wanted = plain_name(typed)
   if wanted.rest.utf8_lossy().chars.any(c => c is not ' ' | '\t' | '\u{a0}' | '\r' | '\n') {
     return none
   }
 
   cues.first_where(cue => cue.name.is_same(wanted))?.at
-}
-
-fn expect_plain_answers(edit index: Index, book: [u8], typed: [u8]) {
-  _ = index.scan(book)
-  cues = plain_cues(index, book)
-  expect index.numbering_problems(book)
-    == cues.filter_map(cue => plain_fault(cues, cue)
-      .map(fault => Problem { cue_at: cue.at, fault }))
-
-  var departments = List<Text>()
-  for cue in cues {
-    parts = index.cue_at(book, cue.at) else panic("every cue has parts")
-    expect (parts.department else "", parts.number else "")
-      == (cue.name.department, cue.name.number)
-    expect book[parts.description.start..parts.description.end] == cue.name.rest
-    if cue.name.department != "" { departments.push_unique(cue.name.department) }
-  }
-
-  expect index.departments(book) == departments
-  expect index.find_cue(book, typed) == plain_find(cues, typed)
-  for cue in cues {
-    label = book[cue.at + 1..index.label(cue.at).end]
-    bare = label[..label.size - cue.name.rest.size]
-    for name in [copy bare, concat([bare, typed]), copy label, copy book[cue.at + 1..]] {
-      expect index.find_cue(book, name) == plain_find(cues, name)
-    }
-  }
-
-  for department in departments.map(name => name.lower_ascii()) + [typed.utf8_lossy()] {
-    own = cues.filter(cue => department != "" and cue.name.department == department.upper_ascii())
-    for at in [-1, book.size] + cues.flat_map(cue => [cue.at, cue.at + 1]) {
-      expect index.next_cue(book, department, at) == own.first_where(cue => cue.at >= at)?.at
-      expect index.previous_cue(book, department, at) == own.last_where(cue => cue.at < at)?.at
-    }
-  }
-}
-
-table Part     | text: Str {
-  cue          | "*"
-  lights       | "*LX"
-  small_lights | "\n* lx "
-  numbered     | "*LX 1"
-  sound        | "*S\t"
-  zero         | "0"
-  one          | "1"
-  nine         | "9"
-  point        | "."
-  tenth        | ".1"
-  small_a      | "a"
-  capital_a    | "A"
-  capital_b    | "B"
-  space        | " "
-  no_break     | "\u{a0}"
-  pasted       | "*\u{a0}LX\u{a0}"
-  windows      | "\r\n"
-  scene        | "#"
-  dialogue     | "\"*LX 1\""
-  backslash    | `\`
-  accent       | "È"
-  pound        | "£"  // This has the first byte of a no-break space,
-  grave        | "à"  // and this has its second.
-}
-
-fn written(parts: [Part]) -> Text { parts.map(part => part.text).join("") }
-
-test "one index gives the plain answers, in book after book" (
-  drafts: [[Part; 40]; 2],
-  typed: List<Part>,
-) {
-  var index = Index.new()
-  for parts in drafts {
-    expect_plain_answers(edit index, written(parts), written(typed))
-  }
-}
-
-test "any bytes may be a label or a name" (label: List<u8>, typed: List<u8>) {
-  var index = Index.new()
-  expect_plain_answers(edit index, concat(["*", label, "*A", typed]), typed)
-}
-
-// Returns the cues' names, the lines that have problems, and the line that a typed name finds.
-fn answers(book: Str, typed: Str) -> (List<(Text?, Text?)>, List<Int>, Int?) {
-  index = index_of(book)
-  (
-    index.offsets(:cue)
-      .filter_map(at => index.cue_at(book, at))
-      .map(cue => (cue.department, cue.number)),
-    index.numbering_problems(book).map(problem => index.position(problem.cue_at).line),
-    index.find_cue(book, typed).map(at => index.position(at).line),
-  )
-}
-
-test "pasting no-break spaces for spaces changes no name" (parts: [Part; 40]) {
-  book = written(parts)
-  typed = " lx 1 "
-  expect answers(book.replace(" ", "\u{a0}"), typed) == answers(book, typed)
-  expect answers(book, typed.replace(" ", "\u{a0}")) == answers(book, typed)
-}
-
-// Returns every way of following each text with up to `length` of these characters.
-fn spellings(texts: [Text], characters: Str, length: Int) -> List<Text> {
-  if length == 0 { return copy texts }
-  longer = texts.flat_map(text => characters.char_list().map(next => "{text}{next}"))
-  copy texts + spellings(longer, characters, length - 1)
-}
-
-test "every two short numbers compare as they do when they're padded" {
-  numbers =
-    spellings(["0", "1", "9"], "01.aB", 3).filter(text => plain_name("A{text}").rest.is_empty())
-  var index = Index.new()
-  for first in numbers {
-    for second in numbers {
-      book = "*A{first}*A{second}"
-      _ = index.scan(book)
-      cues = plain_cues(index, book)
-      expect index.numbering_problems(book).first()?.fault == plain_fault(cues, cues[1])
-    }
-  }
 }
