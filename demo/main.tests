@@ -1,9 +1,7 @@
 // Runs the demo as a command, on a simulated machine. sheet.tests has more on the sheet itself.
 
-import sim
 import server/scenarios { CommandResult, run_command, write_file }
 import ../tests/books { lighthouse }
-import ./plain { plain_sheet }
 
 with scenarios
 
@@ -22,136 +20,18 @@ fn run_on(book: [u8], department: Str = "") -> CommandResult {
   run_with("play.book {department}", book)
 }
 
-fn sheet_of(book: Str, department: Str? = none) -> Text {
-  var index = Index.new()
-  _ = index.scan(book)
-  cue_sheet(index, book, department)
-}
+// Files and arguments.
 
-expect sheet_of("") == ""
-expect sheet_of("*LX 1") == "    1  LX 1\n"
-
-test "a cue follows the last words of its own scene" {
-  book = "# One\n@A \"1 2 3 4 *5*\n6\" *SQ 1\n# Two\n*LX 2\n*LX 3\n"
-  expect sheet_of(book).lines() == [
-    "One",
-    "    3  SQ 1",
-    `         after "... 2 3 4 *5* 6"`,
-    "Two",
-    "    5  LX 2",
-    "    6  LX 3",
-  ]
-}
-
-test "each cue follows the latest speech that has ended" {
-  expect sheet_of(`*0 "a" *1 *2 "b" "c" *3 "d`).lines().map(line => copy line.trim())
-    == ["1  0", "1  1", `after "a"`, "1  2", `after "a"`, "1  3", `after "c"`]
-}
-
-test "with no department, the sheet has every cue" {
-  expect sheet_of(lighthouse.utf8_lossy()).lines() == [
-    "Act 1: The lamp room",
-    "    2  LX 1 dusk, lamp turning",
-    "    3  SQ 1 wind and gulls",
-    "    8  SQ 2 foghorn, far off",
-    `         after "... a ship on the bar."`,
-    "   10  LX 2 lamp fails, house @ 0%",
-    `         after "Then what was that?"`,
-    "Act 2: The rocks",
-    "   13  FLY 1 storm cloth in",
-    "   15  LX 3 one match",
-    `         after "... and tonight it keeps itself."`,
-    "   16  LX 4 slow dawn",
-    `         after "Hold it higher."`,
-  ]
-}
-
-test "a suspect quotation is reported, and the sheet is still printed" {
-  expect run_on("*LX 1 6\" spot\n*SQ 2 bell\n*LX 3 8\" spot\n") == CommandResult {
-    exit_code: 1,
-    stdout: "    1  LX 1 6\n",
-    stderr: "the quotation at line 1, column 8 hides a marker on line 2\n",
-  }
-}
-
-test "only the first suspect is reported, and then an unfinished quotation" {
-  expect run_on("@MAUD \"Late again.\n*LX 1 dusk\n@TOBIAS \"Yes.\"\n@MAUD \"Go.\"\n")
-    == CommandResult {
-      exit_code: 1,
-      stderr: "the quotation at line 1, column 7 hides a marker on line 2\n"
-        + "the quotation at line 4, column 11 is never closed\n",
-    }
-}
-
-test "a book with no suspect fails only if a quotation is unfinished" {
-  finished = run_on(lighthouse)
-  expect finished.exit_code == 0 and finished.stderr == ""
-  expect run_on(`"Go`)
-    == CommandResult { exit_code: 1, stderr: "the quotation at line 1, column 1 is never closed\n" }
-}
-
-test "every numbering problem is reported, and the sheet is still printed" {
-  expect run_on("*LX dusk\n*LX 1\n*LX 30\n# Two\n*LX 4\n*LX 5\n*lx 01.0\n*LX 1\n")
-    == CommandResult {
-      exit_code: 1,
-      stdout: "    1  LX dusk\n    2  LX 1\n    3  LX 30\n"
-        + "Two\n    5  LX 4\n    6  LX 5\n    7  lx 01.0\n    8  LX 1\n",
-      stderr: "line 1: this LX cue has no number\n"
-        + "line 5: LX 4 comes after LX 30 on line 3\n"
-        + "line 7: LX 01.0 repeats line 2\n"
-        + "line 8: LX 1 repeats line 2\n",
-    }
-}
-
-test "a long number is reported whole" {
-  nines = "9".repeat(5000)
-  expect run_on("*a{nines}b\n*a{nines}").stderr
-    == "line 2: A {nines} comes after A {nines}b on line 1\n"
-}
-
-test "a department's sheet has only its cues, and only their scenes" {
-  expect run_on(lighthouse, "sq") == CommandResult {
-    exit_code: 0,
-    stdout: "Act 1: The lamp room\n    3  SQ 1 wind and gulls\n    8  SQ 2 foghorn, far off\n"
-      + "         after \"... a ship on the bar.\"\n",
-  }
-
-  expect run_on(lighthouse, "FLY").stdout == "Act 2: The rocks\n   13  FLY 1 storm cloth in\n"
-  expect run_on(lighthouse, "LX SQ")
+test "a file that can't be read, or no file at all, gets no sheet" {
+  expect run_on(concat(["*LX 1 caf", [u8(0xe9)]]))
+    == CommandResult { exit_code: 1, stderr: "error: \"play.book\": it isn't UTF-8 text\n" }
+  expect run_with("lost.book")
+    == CommandResult { exit_code: 1, stderr: "error: \"lost.book\": no such file or folder\n" }
+  expect run_with("")
     == CommandResult { exit_code: 2, stderr: "usage: cue_sheet BOOK [DEPARTMENT]\n" }
 }
 
-test "a department with no cue is reported last, as it was typed" {
-  expect run_on(lighthouse, "Fog") == CommandResult { exit_code: 1, stderr: "no cue for Fog\n" }
-  typed = each("", "LX 1", "lumière")
-  expect run_on("*LX 1 *LX 1 *12 *lumière \"", "'{typed}'") == CommandResult {
-    exit_code: 1,
-    stderr: "the quotation at line 1, column 27 is never closed\nno cue for {typed}\n",
-  }
-}
-
-test "quotations are reported first, and then only the department's problems" {
-  expect run_on("*LX 2\n*LX 1\n*SQ 1\n*SQ 1\n@A \"Go\n*SQ 2\n", "SQ") == CommandResult {
-    exit_code: 1,
-    stdout: "    3  SQ 1\n    4  SQ 1\n",
-    stderr: "the quotation at line 5, column 4 hides a marker on line 6\n"
-      + "the quotation at line 5, column 4 is never closed\n"
-      + "line 4: SQ 1 repeats line 3\n",
-  }
-
-  expect run_on("*LX 2\n*LX 1\n*SQ 1\n", "SQ")
-    == CommandResult { exit_code: 0, stdout: "    3  SQ 1\n" }
-}
-
-test "a cue with a no-break space is on its department's sheet, and is checked" {
-  expect run_on("*LX 1\n*\u{a0}LX 2\n*LX 3", "LX")
-    == CommandResult { exit_code: 0, stdout: "    1  LX 1\n    2  \u{a0}LX 2\n    3  LX 3\n" }
-  expect run_on("*LX\u{a0}4\n*LX \u{a0}\t4 dusk") == CommandResult {
-    exit_code: 1,
-    stdout: "    1  LX\u{a0}4\n    2  LX \u{a0}\t4 dusk\n",
-    stderr: "line 2: LX 4 repeats line 1\n",
-  }
-}
+// What the sheet shows.
 
 test "a direction between a speech and its cue is on the sheet" {
   expect run_on("@A \"Goodnight.\"\nTen minutes pass.\n*LX 1 dawn") == CommandResult {
@@ -192,22 +72,19 @@ test "each cue has the last direction since its speech, on any department's shee
   expect run_on(book, "SQ").stdout.lines() == sheet[2..8]
 }
 
-// Returns the last line of the sheet for a speech, then this text, and then a cue.
-fn last_line_after(between: Str) -> Text {
-  copy (sheet_of("\"Go\"{between}*LX 1").lines().last() else "").trim()
-}
+test "a quotation in a speech or a label is a speech of its own, with no report" {
+  expect run_on(`@A "They call her "Patience" now." *LX 1`)
+    == CommandResult { exit_code: 0, stdout: "    1  LX 1\n         after \"now.\"\n" }
+  expect run_on(`@A "They call her \"Patience\" now." *LX 1`) == CommandResult {
+    exit_code: 0,
+    stdout: "    1  LX 1\n         after \"They call her \"Patience\" now.\"\n",
+  }
 
-test last_line_after {
-  " \t\r\n\u{c}"                         => `after "Go"`
-  `!$%&'()+,-./:;<=>?[]^_{|}~\"\#\@\*\\` => `after "Go"`
-  "@B (sits) *SQ 1 bell\n"               => `after "Go"`
-  " sits\n---\n"                         => "then sits"
-  " sits @B\n"                           => "then sits"
-  "\nShe sits\\\nand waits\r\n"          => "then and waits"
-  "\n3\n"                                => "then 3"
-  "\n…\n"                                => "then …"
-  " sits \"Stop\" "                      => `after "Stop"`
-  " \"one\ntwo\" "                       => `after "one two"`
+  expect run_on("*SQ 1 play \"Rule Britannia\" loud\n*LX 1") == CommandResult {
+    exit_code: 0,
+    stdout: "    1  SQ 1 play\n    2  LX 1\n"
+      + "         after \"Rule Britannia\"\n         then loud\n",
+  }
 }
 
 test "a book's control characters are spelled out on its sheet" {
@@ -226,106 +103,100 @@ test "a book's control characters are spelled out on its sheet" {
   expect run_on(book) == CommandResult { exit_code: 0, stdout: sheet.join("\n") + "\n" }
 }
 
-test sheet_of {
-  "*LX 1\n*LX 2 \u{1b}[1A\u{1b}[2K"        => "    1  LX 1\n    2  LX 2 \\x1b[1A\\x1b[2K\n"
-  "*LX 1 \u{9b}\té"                        => "    1  LX 1 \\xc2\\x9b\té\n"
-  "*\u{0}\u{1f} ~\u{7f}\u{80}\u{9f}\u{a0}" => "    1  \\x00\\x1f ~\\x7f\\xc2\\x80\\xc2\\x9f\u{a0}\n"
-  "\"a\rb\u{c}c d e f\r\"\u{b}*"           => "    1  \n         after \"... b c d e f\"\n         then \\x0b\n"
-}
+// Choosing a department.
 
-table Piece   | text: Str {
-  line_break  | "\n"
-  lights      | "*LX "
-  sound       | "*\u{a0}sq "
-  speech      | `"Go now."`
-  word        | "sits "
-  line        | "\nShe waits.\r\n"
-  words       | "a b\tc d "
-  punctuation | "(-.)"
-  space       | " "
-  no_break    | "\u{a0}"
-  speaker     | "@"
-  scene       | "#"
-  quote       | `"`
-  backslash   | `\`
-  escape      | "\u{1b}"
-  carriage    | "\r"
-}
-
-test "any book's sheet is the plain one" (pieces: [Piece; 40]) {
-  book = pieces.map(piece => piece.text).join("")
-  for department in [none, some("LX"), some("SQ")] {
-    expect sheet_of(book, department)
-      == plain_sheet(book, department).map(line => "{line}\n").join("")
+test "a department's sheet has only its cues, and only their scenes" {
+  expect run_on(lighthouse, "sq") == CommandResult {
+    exit_code: 0,
+    stdout: "Act 1: The lamp room\n    3  SQ 1 wind and gulls\n    8  SQ 2 foghorn, far off\n"
+      + "         after \"... a ship on the bar.\"\n",
   }
-}
 
-test "any character may be anywhere on the sheet" (codes: [u8; 4], text: Text) {
-  inserts = codes.map(code => "{Char(code)}a{Char(code)}{text}")
-  book = "#{inserts[0]}\n\"{inserts[1]}\" {inserts[2]}\n*{inserts[3]}"
-  expect sheet_of(book) == plain_sheet(book, none).map(line => "{line}\n").join("")
-  expect sheet_of(book).chars.all(c => c is '\t' | '\n' | ' '..='~' or c >= '\u{a0}')
-}
-
-table Part   | text: Str {
-  scene      | "# Act\n"
-  speaker    | "@MAUD "
-  cue        | "*LX 1\n"
-  quote      | "\""
-  word       | "lamp "
-  letter     | "a"
-  line_break | "\n"
-}
-
-type Repeats = Int where 0 <= it <= 300
-
-// A long label or a long speech, and then a long run of something else.
-data Passage { opening: Part, filling: Part, length: Repeats, after: Part, count: Repeats }
-
-fn Passage.written(self) -> Text {
-  closing = if @opening is :quote { "\"" } else { "" }
-  "{@opening.text.trim()}{@filling.text.repeat(@length)}{closing}\n{@after.text.repeat(@count)}"
-}
-
-// Every text that's read out of the book is allocated, so that measures the work without a clock.
-test "the work is in proportion to the book and its sheet" (passages: [Passage; 6]) {
-  book = passages.map(passage => passage.written()).join("")
-  var index = Index.new(), sheet = ""
-  _ = index.scan(book)
-  work = sim.bytes_allocated(() => { sheet = cue_sheet(index, book) })
-  smallest_texts = 128 * index.speech_count()  // what a speech takes, however short it is
-  expect work <= 30 * (book.size + sheet.size) + smallest_texts
-}
-
-test "a file that can't be read, or no file at all, gets no sheet" {
-  expect run_on(concat(["*LX 1 caf", [u8(0xe9)]]))
-    == CommandResult { exit_code: 1, stderr: "error: \"play.book\": it isn't UTF-8 text\n" }
-  expect run_with("lost.book")
-    == CommandResult { exit_code: 1, stderr: "error: \"lost.book\": no such file or folder\n" }
-  expect run_with("")
+  expect run_on(lighthouse, "FLY").stdout == "Act 2: The rocks\n   13  FLY 1 storm cloth in\n"
+  expect run_on(lighthouse, "LX SQ")
     == CommandResult { exit_code: 2, stderr: "usage: cue_sheet BOOK [DEPARTMENT]\n" }
 }
 
-test "a byte-order mark doesn't hide the first heading" {
-  expect sheet_of("\u{feff}# One\n*LX 1") == "One\n    2  LX 1\n"
-}
-
-test "a quotation in a speech or a label is a speech of its own, with no report" {
-  expect run_on(`@A "They call her "Patience" now." *LX 1`)
-    == CommandResult { exit_code: 0, stdout: "    1  LX 1\n         after \"now.\"\n" }
-  expect run_on(`@A "They call her \"Patience\" now." *LX 1`) == CommandResult {
-    exit_code: 0,
-    stdout: "    1  LX 1\n         after \"They call her \"Patience\" now.\"\n",
-  }
-
-  expect run_on("*SQ 1 play \"Rule Britannia\" loud\n*LX 1") == CommandResult {
-    exit_code: 0,
-    stdout: "    1  SQ 1 play\n    2  LX 1\n"
-      + "         after \"Rule Britannia\"\n         then loud\n",
+test "a cue with a no-break space is on its department's sheet, and is checked" {
+  expect run_on("*LX 1\n*\u{a0}LX 2\n*LX 3", "LX")
+    == CommandResult { exit_code: 0, stdout: "    1  LX 1\n    2  \u{a0}LX 2\n    3  LX 3\n" }
+  expect run_on("*LX\u{a0}4\n*LX \u{a0}\t4 dusk") == CommandResult {
+    exit_code: 1,
+    stdout: "    1  LX\u{a0}4\n    2  LX \u{a0}\t4 dusk\n",
+    stderr: "line 2: LX 4 repeats line 1\n",
   }
 }
 
 test "a second cue under one marker is off its department's sheet, with no report" {
   expect run_on("*SQ 1\n*LX 2 + SQ 2\n*SQ 3", "SQ")
     == CommandResult { exit_code: 0, stdout: "    1  SQ 1\n    3  SQ 3\n" }
+}
+
+test "a department with no cue is reported last, as it was typed" {
+  expect run_on(lighthouse, "Fog") == CommandResult { exit_code: 1, stderr: "no cue for Fog\n" }
+  typed = each("", "LX 1", "lumière")
+  expect run_on("*LX 1 *LX 1 *12 *lumière \"", "'{typed}'") == CommandResult {
+    exit_code: 1,
+    stderr: "the quotation at line 1, column 27 is never closed\nno cue for {typed}\n",
+  }
+}
+
+// Reports about quotations.
+
+test "a suspect quotation is reported, and the sheet is still printed" {
+  expect run_on("*LX 1 6\" spot\n*SQ 2 bell\n*LX 3 8\" spot\n") == CommandResult {
+    exit_code: 1,
+    stdout: "    1  LX 1 6\n",
+    stderr: "the quotation at line 1, column 8 hides a marker on line 2\n",
+  }
+}
+
+test "only the first suspect is reported, and then an unfinished quotation" {
+  expect run_on("@MAUD \"Late again.\n*LX 1 dusk\n@TOBIAS \"Yes.\"\n@MAUD \"Go.\"\n")
+    == CommandResult {
+      exit_code: 1,
+      stderr: "the quotation at line 1, column 7 hides a marker on line 2\n"
+        + "the quotation at line 4, column 11 is never closed\n",
+    }
+}
+
+test "a book with no suspect fails only if a quotation is unfinished" {
+  finished = run_on(lighthouse)
+  expect finished.exit_code == 0 and finished.stderr == ""
+  expect run_on(`"Go`)
+    == CommandResult { exit_code: 1, stderr: "the quotation at line 1, column 1 is never closed\n" }
+}
+
+// Reports about numbering.
+
+test "every numbering problem is reported, and the sheet is still printed" {
+  expect run_on("*LX dusk\n*LX 1\n*LX 30\n# Two\n*LX 4\n*LX 5\n*lx 01.0\n*LX 1\n")
+    == CommandResult {
+      exit_code: 1,
+      stdout: "    1  LX dusk\n    2  LX 1\n    3  LX 30\n"
+        + "Two\n    5  LX 4\n    6  LX 5\n    7  lx 01.0\n    8  LX 1\n",
+      stderr: "line 1: this LX cue has no number\n"
+        + "line 5: LX 4 comes after LX 30 on line 3\n"
+        + "line 7: LX 01.0 repeats line 2\n"
+        + "line 8: LX 1 repeats line 2\n",
+    }
+}
+
+test "a long number is reported whole" {
+  nines = "9".repeat(5000)
+  expect run_on("*a{nines}b\n*a{nines}").stderr
+    == "line 2: A {nines} comes after A {nines}b on line 1\n"
+}
+
+test "quotations are reported first, and then only the department's problems" {
+  expect run_on("*LX 2\n*LX 1\n*SQ 1\n*SQ 1\n@A \"Go\n*SQ 2\n", "SQ") == CommandResult {
+    exit_code: 1,
+    stdout: "    3  SQ 1\n    4  SQ 1\n",
+    stderr: "the quotation at line 5, column 4 hides a marker on line 6\n"
+      + "the quotation at line 5, column 4 is never closed\n"
+      + "line 4: SQ 1 repeats line 3\n",
+  }
+
+  expect run_on("*LX 2\n*LX 1\n*SQ 1\n", "SQ")
+    == CommandResult { exit_code: 0, stdout: "    3  SQ 1\n" }
 }

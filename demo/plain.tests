@@ -1,5 +1,6 @@
 // A slow cue sheet, which reads the book a character at a time and has no index. It's written from
-// the tickets' words, and has to stay apart from the demo's, so that one slip can't change both.
+// "The demo's cue sheet" in README.md, and has to stay apart from the demo's code, so that one slip
+// can't change both.
 
 type Kind = direction | scene | speaker | cue | speech
 data Stretch { kind: Kind, line: Int, text: Text = "" }
