@@ -83,27 +83,27 @@ test sheet_of {
 
 // Generated books.
 
-table Piece   | text: Str {
-  line_break  | "\n"
-  lights      | "*LX "
-  sound       | "*\u{a0}sq "
-  speech      | `"Go now."`
-  word        | "sits "
-  line        | "\nShe waits.\r\n"
-  words       | "a b\tc d "
-  punctuation | "(-.)"
-  space       | " "
-  no_break    | "\u{a0}"
-  speaker     | "@"
-  scene       | "#"
-  quote       | `"`
-  backslash   | `\`
-  escape      | "\u{1b}"
-  carriage    | "\r"
+table SheetFragment | text: Str {
+  line_break        | "\n"
+  lights            | "*LX "
+  sound             | "*\u{a0}sq "
+  speech            | `"Go now."`
+  word              | "sits "
+  line              | "\nShe waits.\r\n"
+  words             | "a b\tc d "
+  punctuation       | "(-.)"
+  space             | " "
+  no_break          | "\u{a0}"
+  speaker           | "@"
+  scene             | "#"
+  quote             | `"`
+  backslash         | `\`
+  escape            | "\u{1b}"
+  carriage          | "\r"
 }
 
-test "any book's sheet is the plain one" (pieces: [Piece; 40]) {
-  book = pieces.map(piece => piece.text).join("")
+test "any book's sheet is the plain one" (fragments: [SheetFragment; 40]) {
+  book = fragments.map(fragment => fragment.text).join("")
   for department in [none, some("LX"), some("SQ")] {
     expect sheet_of(book, department)
       == plain_sheet(book, department).map(line => "{line}\n").join("")
@@ -117,7 +117,7 @@ test "any character may be anywhere on the sheet" (codes: [u8; 4], text: Text) {
   expect sheet_of(book).chars.all(c => c is '\t' | '\n' | ' '..='~' or c >= '\u{a0}')
 }
 
-table Part   | text: Str {
+table Filler | text: Str {
   scene      | "# Act\n"
   speaker    | "@MAUD "
   cue        | "*LX 1\n"
@@ -130,7 +130,7 @@ table Part   | text: Str {
 type Repeats = Int where 0 <= it <= 300
 
 // A long label or a long speech, and then a long run of something else.
-data Passage { opening: Part, filling: Part, length: Repeats, after: Part, count: Repeats }
+data Passage { opening: Filler, filling: Filler, length: Repeats, after: Filler, count: Repeats }
 
 fn Passage.written(self) -> Text {
   closing = if @opening is :quote { "\"" } else { "" }

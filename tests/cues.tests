@@ -40,41 +40,41 @@ fn expect_plain_answers(edit index: Index, book: [u8], typed: [u8]) {
   }
 }
 
-table Part     | text: Str {
-  cue          | "*"
-  lights       | "*LX"
-  small_lights | "\n* lx "
-  numbered     | "*LX 1"
-  sound        | "*S\t"
-  zero         | "0"
-  one          | "1"
-  nine         | "9"
-  point        | "."
-  tenth        | ".1"
-  small_a      | "a"
-  capital_a    | "A"
-  capital_b    | "B"
-  space        | " "
-  no_break     | "\u{a0}"
-  pasted       | "*\u{a0}LX\u{a0}"
-  windows      | "\r\n"
-  scene        | "#"
-  dialogue     | "\"*LX 1\""
-  backslash    | `\`
-  accent       | "È"
-  pound        | "£"  // This has the first byte of a no-break space,
-  grave        | "à"  // and this has its second.
+table LabelFragment | text: Str {
+  cue               | "*"
+  lights            | "*LX"
+  small_lights      | "\n* lx "
+  numbered          | "*LX 1"
+  sound             | "*S\t"
+  zero              | "0"
+  one               | "1"
+  nine              | "9"
+  point             | "."
+  tenth             | ".1"
+  small_a           | "a"
+  capital_a         | "A"
+  capital_b         | "B"
+  space             | " "
+  no_break          | "\u{a0}"
+  pasted            | "*\u{a0}LX\u{a0}"
+  windows           | "\r\n"
+  scene             | "#"
+  dialogue          | "\"*LX 1\""
+  backslash         | `\`
+  accent            | "È"
+  pound             | "£"  // This has the first byte of a no-break space,
+  grave             | "à"  // and this has its second.
 }
 
-fn written(parts: [Part]) -> Text { parts.map(part => part.text).join("") }
+fn written(fragments: [LabelFragment]) -> Text { fragments.map(fragment => fragment.text).join("") }
 
 test "one index gives the plain answers, in book after book" (
-  drafts: [[Part; 40]; 2],
-  typed: List<Part>,
+  drafts: [[LabelFragment; 40]; 2],
+  typed: List<LabelFragment>,
 ) {
   var index = Index.new()
-  for parts in drafts {
-    expect_plain_answers(edit index, written(parts), written(typed))
+  for fragments in drafts {
+    expect_plain_answers(edit index, written(fragments), written(typed))
   }
 }
 
@@ -95,8 +95,8 @@ fn answers(book: Str, typed: Str) -> (List<(Text?, Text?)>, List<Int>, Int?) {
   )
 }
 
-test "pasting no-break spaces for spaces changes no name" (parts: [Part; 40]) {
-  book = written(parts)
+test "pasting no-break spaces for spaces changes no name" (fragments: [LabelFragment; 40]) {
+  book = written(fragments)
   typed = " lx 1 "
   expect answers(book.replace(" ", "\u{a0}"), typed) == answers(book, typed)
   expect answers(book, typed.replace(" ", "\u{a0}")) == answers(book, typed)

@@ -64,29 +64,29 @@ test "an indent may be any length, and its suspect goes with its book" {
   expect step_through(edit index, "*LX 1").is_empty()
 }
 
-table Part   | text: Str {
-  quote      | "\""
-  reopening  | "\" \""
-  line_break | "\n"
-  windows    | "\r\n"
-  space      | " "
-  tab        | "\t"
-  cue        | "*"
-  scene      | "\n#"
-  speaker    | "\n @"
-  backslash  | "\\"
-  letter     | "ª"
-  words      | "the lamp is out tonight"
+table QuotationFragment | text: Str {
+  quote                 | "\""
+  reopening             | "\" \""
+  line_break            | "\n"
+  windows               | "\r\n"
+  space                 | " "
+  tab                   | "\t"
+  cue                   | "*"
+  scene                 | "\n#"
+  speaker               | "\n @"
+  backslash             | "\\"
+  letter                | "ª"
+  words                 | "the lamp is out tonight"
 }
 
-// The larger margins put the parts across the edge of a block, or of a chunk.
+// The larger margins put the fragments across the edge of a block, or of a chunk.
 test "one index finds the plain reader's suspects from any offset, in book after book" (
-  drafts: [[Part; 30]; 2],
+  drafts: [[QuotationFragment; 30]; 2],
 ) {
   margin = " ".repeat(each(0, 50, 4080))
   var index = Index.new()
-  for parts in drafts {
-    book = margin + parts.map(part => part.text).join("") + margin
+  for fragments in drafts {
+    book = margin + fragments.map(fragment => fragment.text).join("") + margin
     _ = index.scan(book)
     all = plain.suspects(book)
     offsets = List.filled_by(book.size - 2 * margin.size + 3, k => margin.size - 1 + k)
