@@ -4,9 +4,9 @@ part proofs/chunks
 
 import masks
 import ./blocks { Carry, block_size }
-import ./columns { Dense, GroupCount, Sparse, chunk_groups }
+import ./columns { Dense, GroupCount, Sparse, Width, chunk_groups }
 import ./groups { Row, group_size, lanes, row_of }
-import ./markup { Marker }
+import ./markup
 import ./masking { all_have_bytes, all_have_markers }
 
 // The blocks of one group, which stay in registers while they're compared. Proofs also need to know
@@ -156,6 +156,13 @@ pub simd fn Chunk.begin(edit self, book: [u8]) {
   }
 }
 
+// How many of a block's offsets are packed in vectors. Each costs instructions in every block, but
+// a block that has more has to be mended afterwards. In a play, under 1% of blocks have more than
+// these. They only affect speed.
+const speakers_packed: Width = 2
+const quotes_packed: Width = 4
+const line_breaks_packed: Width = 4
+
 // Finds the markers in the `count` groups from `start`, and compares the `lead` after them. The
 // caller then flushes each column. Another chunk can only follow a whole one.
 pub simd fn Chunk.mark(edit self, edit carry: Carry, book: [u8], start: Size, count: GroupCount) {
@@ -180,7 +187,7 @@ pub simd fn Chunk.mark(edit self, edit carry: Carry, book: [u8], start: Size, co
     escaped = groups.escaped(edit carry, @backslashes.row(group))
 
     @backslashes.find(ahead, loaded, '\\')
-    @line_breaks.put(group, @line_feeds.row(group), width: 4)
+    @line_breaks.put(group, @line_feeds.row(group), width: line_breaks_packed)
     @quote_marks.find(ahead, loaded, '"')
     if group > 0 { @line_breaks.gather(group - 1) }
 
@@ -190,7 +197,7 @@ pub simd fn Chunk.mark(edit self, edit carry: Carry, book: [u8], start: Size, co
 
     @at_signs.find(ahead, loaded, '@')
     if group > 0 { @quotes.gather(group - 1) }
-    @quotes.put(group, quotes, width: 4)
+    @quotes.put(group, quotes, width: quotes_packed)
     @asterisks.find(ahead, loaded, '*')
     if group > 0 { @speakers.gather(group - 1) }
 
@@ -198,7 +205,7 @@ pub simd fn Chunk.mark(edit self, edit carry: Carry, book: [u8], start: Size, co
     hidden = row_of(k => dialogue[k] | escaped[k])
     @scenes.put(group, without(@hashes.row(group), hidden))
     @cues.put(group, without(@asterisks.row(group), hidden))
-    @speakers.put(group, without(@at_signs.row(group), hidden), width: 2)
+    @speakers.put(group, without(@at_signs.row(group), hidden), width: speakers_packed)
 
     // Each row that was put is the book's. Two rings were read before this pass added to them.
     spec at = start + group * group_size

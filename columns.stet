@@ -158,6 +158,10 @@ const too_many = 4 * chunk_blocks
 const gathered_size = 2 * (too_many + groups.group_size)
 type Gathered = Int where 0 <= it <= too_many + groups.group_size
 
+// A chunk with `too_many` has at least four to a block on average. Writing twice that without a
+// branch covers most of its blocks, unless it's far more crowded still. This only affects speed.
+const usual_when_too_many = 2 * too_many / chunk_blocks
+
 // Each block's distance from the chunk's start, in all four parts of a word.
 const block_starts: List<u64> =
   List.filled_by(chunk_blocks, block => u64(block * block_size) * 0x0001_0001_0001_0001)
@@ -270,7 +274,7 @@ pub simd fn Dense.flush(edit self, edit into: Offsets, start: Start, count: Grou
     for block in 0..count * lanes {
       invariant into.all() == (old into).all() + offsets.of_masks(@held, block, start)
 
-      into.add(start + block * block_size, @masks[block], usual: 8)
+      into.add(start + block * block_size, @masks[block], usual: usual_when_too_many)
     }
   } else {
     edit room = into.room(total + lanes)

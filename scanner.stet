@@ -82,6 +82,8 @@ simd fn Scanner.add_chunks(edit self, edit carry: Carry, book: [u8]) -> Size {
       masking.all_offsets_follow(book, start, chunk.line_breaks.held, count * lanes, :line_break)
     }
 
+    // Scenes and cues are only written for the blocks that have any. In a play, such a block has
+    // just one scene, and hardly ever more than two cues. `usual` only affects speed.
     chunk.scenes.flush(edit @scenes, start, usual: 1)
     chunk.speakers.flush(edit @speakers, start, count)
     chunk.cues.flush(edit @cues, start, usual: 2)
@@ -95,6 +97,9 @@ simd fn Scanner.add_chunks(edit self, edit carry: Carry, book: [u8]) -> Size {
 }
 
 // Sizes the buffers for a book that's much longer than any that they've held.
+//
+// Scenes are left out. Half a megabyte has about 60, so their buffer has next to no doubling to
+// save, and the one or two in the first chunk say little about how many will follow.
 fn Scanner.plan_for(edit self, book_size: Size, scanned: Size) {
   require scanned > 0
 
