@@ -37,10 +37,11 @@ proof fn escapes_follow(book: [u8], start: Int, backslashes: Row, escaped: Row, 
     == u64(markup.is_escaped(book, start + group_size))
 
   prove every k in 0..lanes {
-    masking.has_escaped(escaped[k], book, start + 64 * k)
-      and (backslashes[k] & ~escaped[k]) >> 63 == u64(markup.is_escaped(book, start + 64 * k + 64))
+    masking.has_escaped(escaped[k], book, start + block_size * k)
+      and (backslashes[k] & ~escaped[k]) >> 63
+        == u64(markup.is_escaped(book, start + block_size * (k + 1)))
   } by {
-    masking.escapes_follow(book, start + 64 * k, backslashes[k], escaped[k])
+    masking.escapes_follow(book, start + block_size * k, backslashes[k], escaped[k])
   }
 }
 
@@ -56,10 +57,10 @@ proof fn dialogue_follows(book: [u8], start: Int, quotes: Row, dialogue: Row, ca
   claim dialogue[lanes - 1] >> 63 == u64(markup.is_open(book, start + group_size))
 
   prove every k in 0..lanes {
-    masking.has_dialogue(dialogue[k], book, start + 64 * k)
-      and dialogue[k] >> 63 == u64(markup.is_open(book, start + 64 * k + 64))
+    masking.has_dialogue(dialogue[k], book, start + block_size * k)
+      and dialogue[k] >> 63 == u64(markup.is_open(book, start + block_size * (k + 1)))
   } by {
-    masking.dialogue_follows(book, start + 64 * k, quotes[k], dialogue[k])
+    masking.dialogue_follows(book, start + block_size * k, quotes[k], dialogue[k])
   }
 }
 
@@ -69,9 +70,9 @@ proof fn quotes_follow(book: [u8], start: Int, quote_marks: Row, escaped: Row) {
   claim all_have_markers(without(quote_marks, escaped), book, start, :quote)
 
   prove every k in 0..lanes {
-    masking.has_markers(quote_marks[k] & ~escaped[k], book, start + 64 * k, :quote)
+    masking.has_markers(quote_marks[k] & ~escaped[k], book, start + block_size * k, :quote)
   } by {
-    masking.quotes_follow(book, start + 64 * k, quote_marks[k], escaped[k])
+    masking.quotes_follow(book, start + block_size * k, quote_marks[k], escaped[k])
   }
 }
 
@@ -97,7 +98,7 @@ proof fn markers_follow(
   claim if all_have_bytes(matches, book, start, '*') { all_have_markers(live, book, start, :cue) }
 
   prove every k in 0..lanes {
-    spec at = start + 64 * k
+    spec at = start + block_size * k
     (if masking.has_bytes(matches[k], book, at, '#') {
       masking.has_markers(live[k], book, at, :scene)
     })
@@ -108,7 +109,7 @@ proof fn markers_follow(
         masking.has_markers(live[k], book, at, :cue)
       })
   } by {
-    masking.markers_follow(book, start + 64 * k, matches[k], escaped[k], dialogue[k])
+    masking.markers_follow(book, start + block_size * k, matches[k], escaped[k], dialogue[k])
   }
 }
 
@@ -117,8 +118,8 @@ proof fn line_breaks_follow(book: [u8], start: Int, line_feeds: Row) {
   claim all_have_markers(line_feeds, book, start, :line_break)
 
   prove every k in 0..lanes {
-    masking.has_markers(line_feeds[k], book, start + 64 * k, :line_break)
+    masking.has_markers(line_feeds[k], book, start + block_size * k, :line_break)
   } by {
-    masking.line_breaks_follow(book, start + 64 * k, line_feeds[k])
+    masking.line_breaks_follow(book, start + block_size * k, line_feeds[k])
   }
 }
