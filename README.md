@@ -1,6 +1,6 @@
 # promptbook
 A Stet package that indexes the cues and dialogue of a theatre prompt book, fast enough to rescan
-on every keystroke.
+on every keystroke. DESIGN.md says how it works.
 
 ## The markup
     # Act 1: The lamp room
@@ -224,46 +224,6 @@ numbering problem. It exits with 1 if it reported anything.
 Add a department, as in `tmp/cue_sheet demo/lighthouse.book sq`, for only its cues and its numbering
 problems. If it has no cue, the last report is `no cue for` and what you typed.
 
-## How it works
-blocks.stet compares each 64 bytes with the six special ones, to get six masks. One subtraction
-finds which backslashes escape, and a prefix XOR of the unescaped quote marks gives the dialogue
-(bits.stet). Two bits of state pass to the next block, and none of this branches on the text.
-offsets.stet then writes out the markers that are left. It branches only on how many there are.
-
-A book of 4 KiB or more takes the same steps eight blocks at a time, with a block's mask in each
-lane of a vector (groups.stet). chunks.stet runs them over 4 KiB of the book, and columns.stet turns
-that chunk's masks into offsets. Only the last 1.5 KiB or less goes a block at a time. scanner.stet
-joins the two. Every scan reads the whole book, on one core.
-
-To time an editor's session of 50,000 keystrokes, and then some harder books:
-
-    stet build bench/session.stet -o tmp/session && tmp/session
-    stet build bench/replay.stet -o tmp/replay && tmp/replay
-
-These are for 512 KiB, on a 2.6 GHz Intel Xeon:
-
-| | With AVX-512 | With only AVX2 |
-|-|-|-|
-| A keystroke in the session: the edit, the scan and a screenful of queries | 0.047 ms | 0.11 ms |
-| Scanning a book of nothing but random markers | 0.63 ms | 0.63 ms |
-
-Stepping through all the suspects adds 0.1 to 0.4 ms for a play, and about 2 ms for the slowest book
-that's been tried, which has over 100,000 of them.
-
-A scan doesn't read cues' names. names.stet does that when it's asked, and numbering.stet checks
-them with hash tables. Scanning and then listing the problems takes about 2 ms for a play with
-5,000 cues, and 35 ms for the slowest book that's been tried, which has 91,000 departments. Scanning
-and stepping through a department takes 0.4 ms for that play, and at most 22 ms. bench/cues.stet
-times those.
-
-Asking for all 16,650 lines of a play takes 0.4 ms. It takes 7 ms for the slowest book that's been
-tried, whose 175,000 lines each have a marker and a quote mark. bench/lines.stet times those.
-
-Reading a play of 512 KiB a byte at a time takes 1.1 ms. Each marker costs 8 bytes, so the
-session's index is about 270 KB, and a scan uses 11 KB of stack. The buffers reserve up to about
-twice what's needed, or half the book's size each if it starts with a crowd of markers. They only
-touch what they use, and they never shrink.
-
 ## What's proved, and what's tested
 markup.stet states the markup's rules a byte at a time, and naming.stet those for cues' names and
 numbering. The claims in promptbook.stet use their words. Both are public modules, so your own
@@ -338,6 +298,3 @@ The proofs stop at these, which are only tested:
 - The rest of the demo. demo/main.tests checks its reports and exit codes, and compares its sheet,
   `then` lines included, with a slow reader's. test/cue_sheet.sh checks its sheet and its time on
   half a megabyte.
-
-To follow the proof of `scan`, start at scanner.stet. masking.stet says what each mask has to hold,
-and proofs/ has the other lemmas.
