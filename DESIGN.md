@@ -13,10 +13,15 @@ that chunk's masks into offsets. Only the last 1.5 KiB or less goes a block at a
 joins the two. Every scan reads the whole book, on one core.
 
 ## The queries
-promptbook.stet lists the calls, which are mostly binary searches of the offsets. tags.stet and
-suspects.stet are parts of it. A scan doesn't read cues' names. names.stet does that when it's
+promptbook.stet lists the calls, and tags.stet and suspects.stet are parts of it.
+A scan doesn't read cues' names. names.stet does that when it's
 asked, and numbering.stet checks them with hash tables. escapes.stet undoes escapes for `text_in`.
 byte_sets.stet has the sets of bytes that the queries look for.
+
+`next_suspect` reads the dialogue as far as the next suspect. The calls about cues keep nothing, and
+read the name of each cue that they pass. `line` goes straight to its line, and reads as far as the
+first byte that isn't a space, a tab or a carriage return. Beyond that, a query takes a few binary
+searches at most.
 
 ## The proofs
 To follow the proof of `scan`, start at scanner.stet. masking.stet says what each mask has to hold,
