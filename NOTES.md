@@ -32,7 +32,6 @@
       quickly as one near the start.
 
 ## Other rules
-- Only a line feed ends a line.
 - ASCII white space is a space, tab, line feed, form feed or carriage return, and so not a no-break
   space or a vertical tab. It's all that's trimmed from shown text, and all that splits the sheet's
   words. So a label loses the CR of a CR LF, a line with only a no-break space is a direction, and a
@@ -44,8 +43,7 @@
 - A department that I type has to be just its letters, so ` LX` has no cue.
 - A keystroke allocates only if it outgrows a buffer, which then doubles, or if the book becomes
   over twice as long as it has ever been. Going back to an earlier draft never allocates.
-- A book needn't be valid UTF-8. `text_in` shows bytes that aren't as U+FFFD. The demo refuses
-  such a file.
+- A book needn't be valid UTF-8. `text_in` shows bytes that aren't as U+FFFD.
 - In `no cue for FOG`, the demo keeps any line feed, tab or color code that I typed, and escapes any
   other character that a terminal would act on.
 - The sheet doesn't escape a backslash, so the four characters `\x1b` look just as an ESC does.
