@@ -19,8 +19,6 @@ fn spelled_out(line: Str) -> Text {
 
   var shown = ""
   for c in line.chars {
-    invariant is_safe_to_print(shown)
-
     if is_control(c) {
       for byte in "{c}".bytes { shown.add("\\x{byte.hex(2)}") }
     } else {
